@@ -1,0 +1,13 @@
+# Notes
+
+## Open questions about the spec
+- **Which form of Welzl's algorithm?** This is the form of Matoušek, Sharir and Welzl: shuffle the points, and when one is outside, put it on the boundary and look at the earlier ones again. The first form pins points to the boundary by recursion. Where many points lie on one sphere, that can end with boundary points that don't reproduce the ball, which the spec forbids.
+- **What if the radius is too large for an F64?** That takes coordinates near 1e308. The spec doesn't say, so it's refused, since an infinite radius isn't the smallest.
+
+## Rules that must always hold
+1. Every point that I gave is inside the ball, by the package's own test.
+2. No ball that holds my points is smaller, beyond rounding.
+3. Reordering or repeating my points, or changing the seed, doesn't change the ball, beyond rounding.
+4. The boundary points are my own, there's at most one more of them than the dimension, and they alone give the same ball.
+5. Empty input and coordinates that aren't finite are refused. Collinear, coplanar and coincident points never are.
+6. The expected time is linear in the number of points, and no input overflows the stack.

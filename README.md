@@ -1,0 +1,2 @@
+# balls
+Finds the smallest circle, sphere or higher-dimensional ball around a set of points.
