@@ -1,0 +1,46 @@
+// Moves and scales positions so that they lie around the origin, at a size of about 1. Squares then
+// neither overflow nor vanish, and rounding goes by the positions' spread and not by where they
+// are.
+
+pub type Frame<n> { low: [F64; n], high: [F64; n], origin: [F64; n], unit: F64 }
+
+// The positions have to be finite.
+pub fn Frame.around<n>(positions: [[F64; n]]) -> Frame<n> {
+  require not positions.is_empty()
+
+  var low = positions[0], high = positions[0]
+  for position in positions {
+    for axis in 0..n {
+      if position[axis] < low[axis] { low[axis] = position[axis] }
+      if position[axis] > high[axis] { high[axis] = position[axis] }
+    }
+  }
+
+  var origin = [0.0; n], reach = 0.0
+  for axis in 0..n {
+    origin[axis] = low[axis] / 2.0 + high[axis] / 2.0  // Their sum could overflow.
+    reach = max(reach, max(high[axis] - origin[axis], origin[axis] - low[axis]))
+  }
+
+  // Scaling by a power of two doesn't round.
+  (_, exponent) = reach.frexp()
+  Frame { low, high, origin, unit: F64(0.5).ldexp(exponent) }
+}
+
+// The positions that the frame was made around get coordinates between -2 and 2.
+pub fn Frame.to_local<n>(self, position: [F64; n]) -> [F64; n] {
+  var local = position
+  for axis in 0..n { local[axis] = (position[axis] - @origin[axis]) / @unit }
+  local
+}
+
+// Converts a mean of local positions back. A mean is inside their bounding box, so the clamp only
+// undoes rounding, which could otherwise carry a coordinate past the largest F64.
+pub fn Frame.mean_from_local<n>(self, mean: [F64; n]) -> [F64; n] {
+  var position = mean
+  for axis in 0..n {
+    position[axis] = (@origin[axis] + mean[axis] * @unit).clamp(@low[axis], @high[axis])
+  }
+
+  position
+}
