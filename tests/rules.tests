@@ -1,0 +1,89 @@
+// Holds `enclose` to the rules in NOTES.md, with the tolerances that README.md gives.
+
+import balls { Ball, enclose }
+import ./exact
+
+// These are shares of the radius.
+const radius_tolerance = 1e-12
+const centre_tolerance = 1e-6
+
+// Checks every rule that's about one call, and returns the ball.
+pub fn checked_ball<n>(points: [[F64; n]], seed: Int) -> Ball<n> {
+  found = enclose(points, seed, point => point)
+  ball = found.ball
+  expect points.all(point => ball.contains(point))
+  expect points.all(point => distance(point, ball.centre) <= ball.radius + radius_error(ball))
+
+  indexes = found.boundary_indexes
+  expect 1 <= indexes.size <= n + 1
+  expect indexes.is_sorted() and Set.of(indexes).size == indexes.size
+  expect found.boundary == indexes.map(index => points[index])
+  expect found.boundary.all(
+    point => distance(point, ball.centre) >= ball.radius - radius_error(ball)
+  )
+
+  // The boundary alone needs a ball this large, so none around all the points is smaller.
+  least = exact.smallest_ball(found.boundary)
+  expect_near(ball, least.centre, least.radius)
+
+  again = enclose(found.boundary, seed, point => point).ball
+  expect_near(ball, again.centre, again.radius)
+  ball
+}
+
+pub fn expect_near<n>(ball: Ball<n>, centre: [F64], radius: F64) {
+  expect (ball.radius - radius).abs() <= radius_error(ball)
+  expect distance(ball.centre, centre) <= centre_tolerance * ball.radius + grain(ball)
+}
+
+fn radius_error<n>(ball: Ball<n>) -> F64 { radius_tolerance * ball.radius + grain(ball) }
+
+// The centre has to be rounded to F64s, which matters if the ball is small for where it is. This is
+// the gap between them there, for each axis.
+fn grain<n>(ball: Ball<n>) -> F64 { ball.centre.sum(x => max(x.abs() * F64.epsilon(), 5e-324)) }
+
+fn distance(a: [F64], b: [F64]) -> F64 {
+  var length = 0.0
+  for i, x in a { length = length.hypot(x - b[i]) }
+  length
+}
+
+fn expect_model<n>(points: [[F64; n]], seed: Int) {
+  model = exact.smallest_ball(points)
+  if model.radius.is_finite() {
+    expect_near(checked_ball(points, seed), model.centre, model.radius)
+  } else {
+    expect enclose(points, seed, point => point) fails :radius_overflows
+  }
+}
+
+// With so few values, points often coincide or share a line, a plane or a sphere.
+type Step = Int where -2 <= it <= 2
+type GridPoints = List<[Step; 3]> where 1 <= it.size <= 7
+
+test "points of a small grid get the model's ball" (points: GridPoints, seed: Int) {
+  expect_model<3>(points.map(point => [F64(point[0]), F64(point[1]), F64(point[2])]), seed)
+}
+
+test "every subset of a 3 by 3 grid keeps the rules" {
+  for subset in 1..1 << 9 {
+    var points = List<[F64; 2]>()
+    for i in 0..9 {
+      if (subset >> i) % 2 == 1 { points.push([F64(i / 3), F64(i % 3)]) }
+    }
+
+    _ = checked_ball(points, subset)
+  }
+}
+
+type FewPoints = List<[F64; 2]> where it.size <= 4
+
+test "any floats are either refused or get the model's ball" (points: FewPoints, seed: Int) {
+  if points.is_empty() {
+    expect enclose(points, seed, point => point) fails :no_points
+  } else if points.all(point => point[0].is_finite() and point[1].is_finite()) {
+    expect_model(points, seed)
+  } else {
+    expect enclose(points, seed, point => point) fails :not_finite(_)
+  }
+}
