@@ -55,6 +55,29 @@ pub fn enclose<Point: Owned + Copy, n>(
 ) -> Enclosure<Point, n> fails Refusal {
   require n >= 1
 
+  // Every point is inside, and not just because the radius is infinite.
+  claim if succeeds {
+    every point in points { result.ball.contains(coordinates(point)) }
+  }
+
+  claim if succeeds { result.ball.radius.is_finite() }
+
+  // The boundary is a few of the caller's own points.
+  claim if succeeds {
+    result.boundary.size == result.boundary_indexes.size <= n + 1
+  }
+
+  claim if succeeds {
+    every i, index in result.boundary_indexes {
+      index < points.size and identical(result.boundary[i], points[index])
+    }
+  }
+
+  claim (fails :no_points) == points.is_empty()
+  claim (fails :not_finite(_)) == any point in points {
+    any x in coordinates(point) { not x.is_finite() }
+  }
+
   positions = points.map(point => coordinates(point))
   if positions.is_empty() { fail :no_points }
   if positions.find_where(position => not is_finite(position)) is some(index) {
@@ -62,9 +85,8 @@ pub fn enclose<Point: Owned + Copy, n>(
   }
 
   frame = Frame<n>.around(positions)
-  sites = List.filled_by(positions.size, index => Site {
-    index,
-    position: frame.to_local(positions[index]),
+  sites = List.filled_by(positions.size, index => {
+    Site { index, position: frame.to_local(positions[index]) }
   })
 
   support = welzl.search(sites, seed)
@@ -78,6 +100,11 @@ pub fn enclose<Point: Owned + Copy, n>(
 // The final pass. It measures the radius just as `contains` does, so that neither rounding nor the
 // search's tolerance can leave a position outside.
 fn ball_at<n>(centre: [F64; n], positions: [[F64; n]]) -> Ball<n> fails Refusal {
+  claim if succeeds { result.radius.is_finite() }
+  claim if succeeds {
+    every position in positions { result.contains(position) }
+  }
+
   var radius = 0.0
   for position in positions {
     distance = vector.distance(centre, position)
