@@ -11,7 +11,7 @@ import ./welzl
 pub data Ball<n> { centre: [F64; n], radius: F64 }
 
 // The smallest ball around some points, and the few of them that fix it.
-pub data Enclosure<Point: Owned, n> {
+pub data Enclosure<Point, n> {
   ball: Ball<n>,
   // From 1 to n + 1 of the points, in the order that they were given. They lie on the ball's
   // surface, and the smallest ball around just them is the same ball, up to rounding.
@@ -48,7 +48,7 @@ pub fn Ball.contains<n>(self, position: [F64; n]) -> Bool {
 //
 // The seed shuffles the points, so that the expected time is linear in their number whatever order
 // they come in. Any seed gives the same ball up to rounding.
-pub fn enclose<Point: Owned + Copy, n>(
+pub fn enclose<Point: Copy, n>(
   points: [Point],
   seed: i128,
   coordinates: fn(Point) -> [F64; n],

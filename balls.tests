@@ -90,3 +90,8 @@ test "a refusal says what's wrong" {
   expect "{Refusal.not_finite(7)}" == "point 7 has a coordinate that isn't finite"
   expect "{Refusal.radius_overflows}" == "the ball's radius is too large for an F64"
 }
+
+test "a point may borrow its data" {
+  words: List<Str> = "a line of borrowed words".words().list()
+  expect enclose(words, 1, word => [F64(word.size)]).boundary == ["a", "borrowed"]
+}
