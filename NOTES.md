@@ -11,3 +11,8 @@
 4. The boundary points are my own, there's at most one more of them than the dimension, and they alone give the same ball.
 5. Empty input and coordinates that aren't finite are refused. Collinear, coplanar and coincident points never are.
 6. The expected time is linear in the number of points, and no input overflows the stack.
+
+## Other rules
+- A point that's on the surface only by a tie, such as the third corner of a square, is left out of the boundary.
+- If several points aren't finite, the refusal names the first.
+- The dimension has to be at least 1.
