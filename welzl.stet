@@ -14,8 +14,18 @@ const first_tolerance = 16.0 * F64.epsilon()
 // rounding might cause.
 const tolerance_growth = F64.epsilon() / 16.0
 
+type Search<n> { sites: List<Site<n>>, support: Support<n>, tolerance: F64 = first_tolerance }
+
 // Returns the smallest ball around the sites, whose positions have to be local to their Frame.
 pub fn search<n>(take sites: List<Site<n>>, seed: i128) -> Support<n> {
+  require not sites.is_empty()
+
+  var state = Search<n>.new(sites, seed)
+  while state.step() is not none {}
+  state.support
+}
+
+fn Search.new<n>(take sites: List<Site<n>>, seed: i128) -> Search<n> {
   require not sites.is_empty()
 
   // In a random order, the chance that site i is outside the ball of those before it is at most
@@ -23,16 +33,20 @@ pub fn search<n>(take sites: List<Site<n>>, seed: i128) -> Support<n> {
   var rng = random.new(seed)
   rng.shuffle(edit sites)
 
-  var support = Support<n>.new(sites[0]), tolerance = first_tolerance
-  while first_outside(sites, support, tolerance) is some(at) {
-    support.admit(sites[at])
-    tolerance += tolerance_growth
+  support = Support<n>.new(sites[0])
+  Search { sites, support }
+}
 
-    // A site that was outside once is likely to be again, so it's looked at first from now on.
-    sites[..at + 1].rotate_right(1)
-  }
+// Admits the first site that's outside the ball, and returns how many sites came before it, which
+// is the measure of its work. It returns none when the search is over.
+fn Search.step<n>(edit self) -> Size? {
+  at = try first_outside(@sites, @support, @tolerance)
+  @support.admit(@sites[at])
+  @tolerance += tolerance_growth
 
-  support
+  // A site that was outside once is likely to be again, so it's looked at first from now on.
+  @sites[..at + 1].rotate_right(1)
+  at
 }
 
 fn first_outside<n>(sites: [Site<n>], support: Support<n>, tolerance: F64) -> Size? {

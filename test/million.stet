@@ -7,12 +7,18 @@ import random
 
 const count = 1_000_000
 
+// The slowest input takes about half a second, so only work that isn't linear comes near this.
+const time_limit = 30s
+
 data WrongBall { input: Text, radius: F64 }
+data TooSlow { input: Text, time: Duration }
 
 fn check<n>(input: Str, points: [[F64; n]], radius: F64) {
   start = Clock.monotonic()
   ball = balls.enclose(points, 7, point => point).ball
-  Console.print("{input}: {Clock.monotonic() - start}")
+  time = Clock.monotonic() - start
+  Console.print("{input}: {time}")
+  if time > time_limit { fail TooSlow { input, time } }
 
   if not ball.radius.is_near(radius, 1e-12 * radius)
       or not points.all(point => ball.contains(point)) {

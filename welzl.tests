@@ -1,0 +1,76 @@
+import math { tau }
+
+fn sites_at<n>(positions: [[F64; n]]) -> List<Site<n>> {
+  List.filled_by(positions.size, index => Site { index, position: positions[index] })
+}
+
+// Runs a whole search, and returns how many times it looked at each site, on average.
+fn looks_per_site<n>(positions: [[F64; n]], seed: Int) -> F64 {
+  var state = Search<n>.new(sites_at(positions), seed)
+  var looks = positions.size  // The last step looks at them all.
+  while state.step() is some(passed) { looks += passed + 1 }
+  F64(looks) / F64(positions.size)
+}
+
+fn expected_looks<n>(positions: [[F64; n]]) -> F64 {
+  List.filled_by(20, seed => looks_per_site(positions, seed)).sum() / 20.0
+}
+
+// In this order, each position is outside the ball of those before it.
+fn line(count: Size) -> List<[F64; 1]> { List.filled_by(count, i => [F64(i) / F64(count)]) }
+
+fn spiral(count: Size) -> List<[F64; 2]> {
+  List.filled_by(count, i => {
+    (radius, angle) = (F64(i) / F64(count), 0.38 * tau * F64(i))
+    [radius * angle.cos(), radius * angle.sin()]
+  })
+}
+
+// The positions lie just inside the unit sphere, so that any of them might be on the boundary.
+fn shell<n>(count: Size, thickness: F64) -> List<[F64; n]> {
+  var rng = random.new(1)
+  List.filled_by(count, _ => {
+    var position = [0.0; n]
+    for edit x in position { x = rng.normal() }
+    length = position.sum(x => x * x).sqrt() * (1.0 + thickness * rng.float())
+    for edit x in position { x /= length }
+    position
+  })
+}
+
+// Returns the order that this seed's shuffle turns into the wanted one.
+fn arranged_against<n>(seed: Int, wanted: [[F64; n]]) -> List<[F64; n]> {
+  var positions = copy wanted
+  for at, site in Search<n>.new(sites_at(wanted), seed).sites { positions[site.index] = wanted[at] }
+  positions
+}
+
+// The limits are about a fifth above what's measured. Without the shuffle, the line takes count / 2
+// looks, and without move-to-front, the larger shells in 10 dimensions take 23.
+test "the looks at each site don't grow with the number of sites" {
+  count = each(100, 1000, 10_000)
+  expect expected_looks(line(count)) <= 3.5
+  expect expected_looks(spiral(count)) <= 5.5
+  expect expected_looks(shell<3>(count, 0.1)) <= 8.0
+  expect expected_looks(shell<10>(count, 0.1)) <= 19.0
+}
+
+test "sites that tie don't keep replacing each other" {
+  count = each(1000, 10_000)
+  expect expected_looks(List.filled(count, [0.1, 0.2])) == 1.0
+  expect expected_looks(shell<3>(count, 0.0)) <= 1.25
+}
+
+test "an order that's slow for one seed is quick for the others" {
+  hostile = arranged_against(777, line(1000))
+  expect looks_per_site(hostile, 777) >= 500.0
+  expect expected_looks(hostile) <= 3.5
+}
+
+test "a step moves the site that it admits to the front, and keeps the others in order" {
+  sites = sites_at<1>([[0.0], [0.0], [0.0], [1.0], [-1.0]])
+  var state = Search<1> { sites, support: Support<1>.new(sites[0]) }
+  expect state.step() == 3 and state.sites.map(site => site.index) == [3, 0, 1, 2, 4]
+  expect state.step() == 4 and state.sites.map(site => site.index) == [4, 3, 0, 1, 2]
+  expect state.step() is none
+}
