@@ -6,15 +6,19 @@ import random
 import ./support { Site, Support }
 import ./vector { squared_distance }
 
-// A site has to be outside by this share of the squared radius to count, or else rounding would
-// keep swapping sites that lie on one sphere.
-const first_tolerance = 16.0 * F64.epsilon()
+// A tolerance is a share of the squared radius, in these units.
+const tolerance_unit = F64.epsilon() / 16.0
 
-// Each admission rounds a little more. Letting the tolerance keep up also ends any cycle that
-// rounding might cause.
-const tolerance_growth = F64.epsilon() / 16.0
+// A site has to be outside by this much to count, or else rounding would keep swapping sites that
+// lie on one sphere.
+const least_tolerance = 256
 
-type Search<n> { sites: List<Site<n>>, support: Support<n>, tolerance: F64 = first_tolerance }
+type Search<n> {
+  sites: List<Site<n>>,
+  support: Support<n>,
+  largest_squared_radius: F64 = 0.0,
+  tolerance: Int = least_tolerance,
+}
 
 // Returns the smallest ball around the sites, whose positions have to be local to their Frame.
 pub fn search<n>(take sites: List<Site<n>>, seed: i128) -> Support<n> {
@@ -42,15 +46,25 @@ fn Search.new<n>(take sites: List<Site<n>>, seed: i128) -> Search<n> {
 fn Search.step<n>(edit self) -> Size? {
   at = try first_outside(@sites, @support, @tolerance)
   @support.admit(@sites[at])
-  @tolerance += tolerance_growth
+
+  // In exact arithmetic every admission makes the ball larger. While that stalls, rounding may have
+  // the search in a cycle, which a wider tolerance ends. Widening it at every step would cost a
+  // long search its accuracy.
+  if @support.squared_radius > @largest_squared_radius {
+    @largest_squared_radius = @support.squared_radius
+    @tolerance = least_tolerance
+  } else {
+    @tolerance += 1
+  }
 
   // A site that was outside once is likely to be again, so it's looked at first from now on.
   @sites[..at + 1].rotate_right(1)
   at
 }
 
-fn first_outside<n>(sites: [Site<n>], support: Support<n>, tolerance: F64) -> Size? {
+fn first_outside<n>(sites: [Site<n>], support: Support<n>, tolerance: Int) -> Size? {
   // However small the ball is so far, its centre is rounded at the size of the frame, which is 1.
-  limit = support.squared_radius + tolerance * (1.0 + support.squared_radius)
+  share = F64(tolerance) * tolerance_unit
+  limit = support.squared_radius + share * (1.0 + support.squared_radius)
   sites.find_where(site => squared_distance(site.position, support.centre) > limit)
 }

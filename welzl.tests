@@ -74,3 +74,10 @@ test "a step moves the site that it admits to the front, and keeps the others in
   expect state.step() == 4 and state.sites.map(site => site.index) == [4, 3, 0, 1, 2]
   expect state.step() is none
 }
+
+test "a long search doesn't lose accuracy" {
+  // Each site is admitted in turn, and the last is outside by just twice the tolerance.
+  wanted = line(3000).map(position => [2.0 * position[0] - 1.0]) + [[1.0], [1.0 + 8e-15]]
+  support = search(sites_at(arranged_against(777, wanted)), 777)
+  expect support.squared_radius.sqrt().is_near(1.0 + 4e-15, 1e-15)
+}
