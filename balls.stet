@@ -55,6 +55,8 @@ pub fn enclose<Point: Copy, n>(
 ) -> Enclosure<Point, n> fails Refusal {
   require n >= 1
 
+  claim terminates
+
   // Every point is inside, and not just because the radius is infinite.
   claim if succeeds {
     every point in points { result.ball.contains(coordinates(point)) }

@@ -23,6 +23,7 @@ pub type Support<n> {
   members: List<Member<n>>,
 }
   claim 1 <= @members.size <= n + 1
+  claim not (@squared_radius < 0.0)
 
 pub fn Support.new<n>(site: Site<n>) -> Support<n> {
   Support { centre: site.position, squared_radius: 0.0, members: [Member { site, weight: 1.0 }] }

@@ -13,11 +13,18 @@ const tolerance_unit = F64.epsilon() / 16.0
 // lie on one sphere.
 const least_tolerance = 256
 
+// This is a share of 1, at which no site is outside. Every search would end here if not before,
+// though the longest stalls that have been seen are a few dozen steps.
+const full_tolerance = 1 << 56
+
+type Tolerance = Int where 0 <= it <= full_tolerance
+
 type Search<n> {
   sites: List<Site<n>>,
   support: Support<n>,
-  largest_squared_radius: F64 = 0.0,
-  tolerance: Int = least_tolerance,
+  // The bits of the largest squared radius so far. F64s that aren't negative sort as their bits do.
+  largest_size: u64 = 0,
+  tolerance: Tolerance = least_tolerance,
 }
 
 // Returns the smallest ball around the sites, whose positions have to be local to their Frame.
@@ -25,7 +32,10 @@ pub fn search<n>(take sites: List<Site<n>>, seed: i128) -> Support<n> {
   require not sites.is_empty()
 
   var state = Search<n>.new(sites, seed)
-  while state.step() is not none {}
+  while state.step() is not none {
+    decreases (u64.max_value() - state.largest_size, full_tolerance - state.tolerance)
+  }
+
   state.support
 }
 
@@ -44,14 +54,25 @@ fn Search.new<n>(take sites: List<Site<n>>, seed: i128) -> Search<n> {
 // Admits the first site that's outside the ball, and returns how many sites came before it, which
 // is the measure of its work. It returns none when the search is over.
 fn Search.step<n>(edit self) -> Size? {
+  // It makes the ball larger than ever, or else the tolerance wider.
+  claim if result is not none {
+    @largest_size > old @largest_size
+      or (@largest_size == old @largest_size and @tolerance > old @tolerance)
+  }
+
+  // The search never gives up while a site is outside.
+  claim if result is none { first_outside(@sites, @support, @tolerance) is none }
+
+  if @tolerance == full_tolerance { return none }
   at = try first_outside(@sites, @support, @tolerance)
   @support.admit(@sites[at])
 
   // In exact arithmetic every admission makes the ball larger. While that stalls, rounding may have
   // the search in a cycle, which a wider tolerance ends. Widening it at every step would cost a
   // long search its accuracy.
-  if @support.squared_radius > @largest_squared_radius {
-    @largest_squared_radius = @support.squared_radius
+  size = @support.squared_radius.bits()
+  if size > @largest_size {
+    @largest_size = size
     @tolerance = least_tolerance
   } else {
     @tolerance += 1
@@ -62,9 +83,22 @@ fn Search.step<n>(edit self) -> Size? {
   at
 }
 
-fn first_outside<n>(sites: [Site<n>], support: Support<n>, tolerance: Int) -> Size? {
-  // However small the ball is so far, its centre is rounded at the size of the frame, which is 1.
-  share = F64(tolerance) * tolerance_unit
-  limit = support.squared_radius + share * (1.0 + support.squared_radius)
+fn first_outside<n>(sites: [Site<n>], support: Support<n>, tolerance: Tolerance) -> Size? {
+  claim if result is some(at) { at < sites.size }
+  claim if tolerance == full_tolerance { result is none }
+
+  limit = widened(support.squared_radius, tolerance)
   sites.find_where(site => squared_distance(site.position, support.centre) > limit)
+}
+
+fn widened(squared_radius: F64, tolerance: Tolerance) -> F64 {
+  claim if tolerance == full_tolerance and not (squared_radius < 0.0) {
+    not (result < F64.infinity())
+  }
+
+  // However small the ball is so far, its centre is rounded at the size of the frame, which is 1.
+  // So the share is added, as well as scaling the ball.
+  share = F64(tolerance) * tolerance_unit
+  prove if tolerance == full_tolerance { share == 1.0 }
+  (squared_radius + share) / (1.0 - share)
 }

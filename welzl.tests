@@ -81,3 +81,24 @@ test "a long search doesn't lose accuracy" {
   support = search(sites_at(arranged_against(777, wanted)), 777)
   expect support.squared_radius.sqrt().is_near(1.0 + 4e-15, 1e-15)
 }
+
+test "the tolerance ends a cycle that rounding causes" {
+  sites = sites_at<2>([
+    [1.2523261706159279, 1.5593842252395804],
+    [-1.2523261706155016, -1.5593842252395804],
+    [-1.2523261706159279, -1.559384225239238],
+  ])
+
+  // No input is known to cycle at the least tolerance, but these near twins do at none.
+  var state = Search<2> { sites, support: Support<2>.new(sites[0]) }
+  for _ in 0..1000 {
+    state.tolerance = 0
+    expect state.step() is not none
+  }
+
+  var steps = 0
+  while state.step() is not none {
+    steps += 1
+    expect steps <= 50
+  }
+}
