@@ -16,13 +16,13 @@ const negligible_weight = 1e-12
 pub data Site<n> { index: Size, position: [F64; n] }
 
 type Member<n> { site: Site<n>, weight: F64 }
+type Members<n> = List<Member<n>> where 1 <= it.size <= n + 1
 
 pub type Support<n> {
   pub readonly centre: [F64; n],
   pub readonly squared_radius: F64,
-  members: List<Member<n>>,
+  members: Members<n>,
 }
-  claim 1 <= @members.size <= n + 1
   claim not (@squared_radius < 0.0)
 
 pub fn Support.new<n>(site: Site<n>) -> Support<n> {
@@ -70,6 +70,10 @@ pub fn Support.admit<n>(edit self, site: Site<n>) {
 
 // Returns the member whose weight reaches 0 first, and how much the site has gained by then.
 fn first_to_run_out<n>(members: [Member<n>], projection: flat.Projection<n>) -> (Size, F64) {
+  require 1 <= members.size <= n + 1
+
+  claim result.0 < members.size
+
   var first: Size = 0, least = F64.infinity()
   for i, member in members {
     rate = projection.weights[i]
