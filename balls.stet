@@ -64,9 +64,10 @@ pub fn enclose<Point: Copy, n>(
 
   claim if succeeds { result.ball.radius.is_finite() }
 
-  // The boundary is a few of the caller's own points.
+  // The boundary is a few of the caller's own points, in their order, with none taken twice.
+  claim if succeeds { is_rising(result.boundary_indexes) }
   claim if succeeds {
-    result.boundary.size == result.boundary_indexes.size <= n + 1
+    1 <= result.boundary.size <= n + 1 and result.boundary.size == result.boundary_indexes.size
   }
 
   claim if succeeds {
@@ -86,17 +87,32 @@ pub fn enclose<Point: Copy, n>(
     fail :not_finite(index)
   }
 
+  (centre, boundary_indexes) = locate(positions, seed)
+  ball = ball_at(centre, positions)
+  Enclosure { ball, boundary: boundary_indexes.map(index => points[index]), boundary_indexes }
+}
+
+spec fn is_rising(indexes: [Size]) -> Bool {
+  every i in 1..indexes.size { indexes[i - 1] < indexes[i] }
+}
+
+// Returns the smallest ball's centre, and the indexes of the positions that fix it.
+fn locate<n>(positions: [[F64; n]], seed: i128) -> ([F64; n], List<Size>) {
+  require not positions.is_empty()
+
+  claim 1 <= result.1.size <= n + 1 and is_rising(result.1)
+  claim every index in result.1 { index < positions.size }
+
   frame = Frame<n>.around(positions)
   sites = List.filled_by(positions.size, index => {
     Site { index, position: frame.to_local(positions[index]) }
   })
 
+  prove every i, site in sites { site.index == i }
   support = welzl.search(sites, seed)
   if not is_finite(support.centre) { panic("a Support's centre is a mean of finite positions") }
 
-  ball = ball_at(frame.mean_from_local(support.centre), positions)
-  boundary_indexes = support.indexes()
-  Enclosure { ball, boundary: boundary_indexes.map(index => points[index]), boundary_indexes }
+  (frame.mean_from_local(support.centre), support.indexes())
 }
 
 // The final pass. It measures the radius just as `contains` does, so that neither rounding nor the

@@ -24,8 +24,36 @@ pub type Support<n> {
   members: Members<n>,
 }
   claim not (@squared_radius < 0.0)
+  claim every member in @members { not @excludes(member.site) }
+
+  // No site is a member twice.
+  claim are_different(@members)
+
+spec fn are_different<n>(members: [Member<n>]) -> Bool {
+  every i in 0..members.size {
+    every j in 0..i { not identical(members[i].site, members[j].site) }
+  }
+}
+
+pub spec fn Support.sites<n>(self) -> [Site<n>] { @members.map(member => member.site) }
+
+pub spec fn is_among<n>(site: Site<n>, sites: [Site<n>]) -> Bool {
+  any other in sites { identical(other, site) }
+}
+
+pub spec fn index_tells_apart<n>(sites: [Site<n>]) -> Bool {
+  every a in sites {
+    every b in sites { a.index != b.index or identical(a, b) }
+  }
+}
+
+pub spec fn Support.excludes<n>(self, site: Site<n>) -> Bool {
+  squared_distance(site.position, @centre) > @squared_radius
+}
 
 pub fn Support.new<n>(site: Site<n>) -> Support<n> {
+  claim identical(result.sites(), [site])
+
   Support { centre: site.position, squared_radius: 0.0, members: [Member { site, weight: 1.0 }] }
 }
 
@@ -34,8 +62,17 @@ pub fn Support.new<n>(site: Site<n>) -> Support<n> {
 //
 // The site has to be outside by more than rounding. That keeps it clear of the members' flat.
 pub fn Support.admit<n>(edit self, site: Site<n>) {
+  proved require @excludes(site)
+
+  claim is_among(site, @sites())
+  claim every kept in @sites() { identical(kept, site) or is_among(kept, (old self).sites()) }
+
   var weight = 0.0
   loop {
+    invariant are_different(@members)
+    invariant every member in @members { is_among(member.site, (old self).sites()) }
+    invariant every member in @members { not identical(member.site, site) }
+
     // As the site takes weight from the members, the centre moves along the normal. So it stays
     // equally far from all of them, while the site's excess falls at a steady rate.
     projection = flat.project(site.position, @members.map(member => member.site.position))
@@ -50,10 +87,7 @@ pub fn Support.admit<n>(edit self, site: Site<n>) {
 
     weight += step
     @centre = add_scaled(@centre, step, projection.normal)
-    for i, edit member in @members {
-      // Rounding can take a weight that has run out just below 0.
-      member.weight = max(member.weight - step * projection.weights[i], 0.0)
-    }
+    give_up_weight(edit @members, step, projection)
 
     if reaches_surface { break }
     @members.remove(leaver)
@@ -65,6 +99,17 @@ pub fn Support.admit<n>(edit self, site: Site<n>) {
   @squared_radius = 0.0
   for member in @members {
     @squared_radius = max(@squared_radius, squared_distance(member.site.position, @centre))
+  }
+}
+
+fn give_up_weight<n>(edit members: [Member<n>], step: F64, projection: flat.Projection<n>) {
+  require members.size <= n + 1
+
+  claim every i, member in members { identical(member.site, (old members)[i].site) }
+
+  for i, edit member in members {
+    // Rounding can take a weight that has run out just below 0.
+    member.weight = max(member.weight - step * projection.weights[i], 0.0)
   }
 }
 
@@ -85,8 +130,19 @@ fn first_to_run_out<n>(members: [Member<n>], projection: flat.Projection<n>) -> 
 
 // Returns the indexes of the sites that fix the ball, in rising order.
 pub fn Support.indexes<n>(self) -> List<Size> {
+  claim 1 <= result.size <= n + 1
+  claim every index in result {
+    any site in @sites() { site.index == index }
+  }
+
+  claim if index_tells_apart(@sites()) {
+    every i in 1..result.size { result[i - 1] < result[i] }
+  }
+
+  // The weights add up to 1, so the heaviest is never negligible.
+  heaviest = @members[@members.find_max_by(member => member.weight) else never].site.index
   @members
-    .filter(member => member.weight > negligible_weight)
+    .filter(member => member.weight > negligible_weight or member.site.index == heaviest)
     .map(member => member.site.index)
     .sorted()
 }

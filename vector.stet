@@ -19,8 +19,19 @@ pub fn add_scaled<n>(a: [F64; n], factor: F64, b: [F64; n]) -> [F64; n] {
 pub fn subtract<n>(a: [F64; n], b: [F64; n]) -> [F64; n] { add_scaled(a, -1.0, b) }
 
 pub fn squared_distance<n>(a: [F64; n], b: [F64; n]) -> F64 {
-  difference = subtract(a, b)
-  dot(difference, difference)
+  claim not (result < 0.0)
+  claim if identical(a, b) { not (result > 0.0) }
+
+  var sum = 0.0
+  for axis in 0..n {
+    invariant not (sum < 0.0)
+    invariant if identical(a, b) { not (sum > 0.0) }
+
+    gap = a[axis] - b[axis]
+    sum += gap * gap
+  }
+
+  sum
 }
 
 // This is accurate even where the distance's square would overflow or underflow.

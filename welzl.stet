@@ -3,7 +3,7 @@
 // work of the recursion.
 
 import random
-import ./support { Site, Support }
+import ./support { Site, Support, is_among }
 import ./vector { squared_distance }
 
 // A tolerance is a share of the squared radius, in these units.
@@ -31,16 +31,26 @@ type Search<n> {
 pub fn search<n>(take sites: List<Site<n>>, seed: i128) -> Support<n> {
   require not sites.is_empty()
 
+  claim every site in result.sites() { is_among(site, old sites) }
+
   var state = Search<n>.new(sites, seed)
   while state.step() is not none {
+    invariant state.is_drawn_from(old sites)
     decreases (u64.max_value() - state.largest_size, full_tolerance - state.tolerance)
   }
 
   state.support
 }
 
+spec fn Search.is_drawn_from<n>(self, sites: [Site<n>]) -> Bool {
+  (every site in @sites { is_among(site, sites) })
+    and every site in @support.sites() { is_among(site, sites) }
+}
+
 fn Search.new<n>(take sites: List<Site<n>>, seed: i128) -> Search<n> {
   require not sites.is_empty()
+
+  claim result.is_drawn_from(old sites)
 
   // In a random order, the chance that site i is outside the ball of those before it is at most
   // (n + 1) / i. That pays for looking at them again.
@@ -62,6 +72,11 @@ fn Search.step<n>(edit self) -> Size? {
 
   // The search never gives up while a site is outside.
   claim if result is none { first_outside(@sites, @support, @tolerance) is none }
+
+  claim every site in @sites { is_among(site, old @sites) }
+  claim every site in @support.sites() {
+    is_among(site, old @sites) or is_among(site, (old @support).sites())
+  }
 
   if @tolerance == full_tolerance { return none }
   at = try first_outside(@sites, @support, @tolerance)
@@ -85,6 +100,7 @@ fn Search.step<n>(edit self) -> Size? {
 
 fn first_outside<n>(sites: [Site<n>], support: Support<n>, tolerance: Tolerance) -> Size? {
   claim if result is some(at) { at < sites.size }
+  claim if result is some(at) { support.excludes(sites[at]) }
   claim if tolerance == full_tolerance { result is none }
 
   limit = widened(support.squared_radius, tolerance)
@@ -92,6 +108,8 @@ fn first_outside<n>(sites: [Site<n>], support: Support<n>, tolerance: Tolerance)
 }
 
 fn widened(squared_radius: F64, tolerance: Tolerance) -> F64 {
+  claim if squared_radius >= 0.0 { result >= squared_radius }
+  claim if squared_radius.is_nan() { result.is_nan() }
   claim if tolerance == full_tolerance and not (squared_radius < 0.0) {
     not (result < F64.infinity())
   }
@@ -100,5 +118,8 @@ fn widened(squared_radius: F64, tolerance: Tolerance) -> F64 {
   // So the share is added, as well as scaling the ball.
   share = F64(tolerance) * tolerance_unit
   prove if tolerance == full_tolerance { share == 1.0 }
+  prove 0.0 <= share <= 1.0
+  prove 0.0 <= 1.0 - share <= 1.0
+  prove if squared_radius >= 0.0 { squared_radius + share >= squared_radius }
   (squared_radius + share) / (1.0 - share)
 }
