@@ -64,6 +64,21 @@ pub fn enclose<Point: Copy, n>(
 
   claim if succeeds { result.ball.radius.is_finite() }
 
+  // The radius reaches the farthest point and no further.
+  claim if succeeds {
+    any point in points {
+      vector.distance(result.ball.centre, coordinates(point)) == result.ball.radius
+    }
+  }
+
+  // On no axis is the centre beyond all the points.
+  claim if succeeds {
+    every axis, middle in result.ball.centre {
+      (any point in points { coordinates(point)[axis] <= middle })
+        and any point in points { coordinates(point)[axis] >= middle }
+    }
+  }
+
   // The boundary is a few of the caller's own points, in their order, with none taken twice.
   claim if succeeds { is_rising(result.boundary_indexes) }
   claim if succeeds {
@@ -81,6 +96,17 @@ pub fn enclose<Point: Copy, n>(
     any x in coordinates(point) { not x.is_finite() }
   }
 
+  claim if fails :not_finite(first) {
+    first < points.size and every i in 0..=first {
+      (every x in coordinates(points[i]) { x.is_finite() }) == (i < first)
+    }
+  }
+
+  // Only huge coordinates can be refused for their radius.
+  claim if fails :radius_overflows {
+    any point in points { not vector.is_moderate(coordinates(point)) }
+  }
+
   positions = points.map(point => coordinates(point))
   if positions.is_empty() { fail :no_points }
   if positions.find_where(position => not is_finite(position)) is some(index) {
@@ -96,12 +122,21 @@ spec fn is_rising(indexes: [Size]) -> Bool {
   every i in 1..indexes.size { indexes[i - 1] < indexes[i] }
 }
 
+spec fn is_between<n>(centre: [F64; n], positions: [[F64; n]]) -> Bool {
+  every axis in 0..n {
+    (any position in positions { position[axis] <= centre[axis] })
+      and any position in positions { position[axis] >= centre[axis] }
+  }
+}
+
 // Returns the smallest ball's centre, and the indexes of the positions that fix it.
 fn locate<n>(positions: [[F64; n]], seed: i128) -> ([F64; n], List<Size>) {
   require not positions.is_empty()
+  proved require every position in positions { is_finite(position) }
 
   claim 1 <= result.1.size <= n + 1 and is_rising(result.1)
   claim every index in result.1 { index < positions.size }
+  claim is_between(result.0, positions)
 
   frame = Frame<n>.around(positions)
   sites = List.filled_by(positions.size, index => {
@@ -110,9 +145,12 @@ fn locate<n>(positions: [[F64; n]], seed: i128) -> ([F64; n], List<Size>) {
 
   prove every i, site in sites { site.index == i }
   support = welzl.search(sites, seed)
-  if not is_finite(support.centre) { panic("a Support's centre is a mean of finite positions") }
+  centre = frame.mean_from_local(support.centre)
+  if not is_finite(support.centre) or not is_finite(centre) {
+    panic("a Support's centre is a mean of finite positions")
+  }
 
-  (frame.mean_from_local(support.centre), support.indexes())
+  (centre, support.indexes())
 }
 
 // The final pass. It measures the radius just as `contains` does, so that neither rounding nor the
@@ -123,8 +161,26 @@ fn ball_at<n>(centre: [F64; n], positions: [[F64; n]]) -> Ball<n> fails Refusal 
     every position in positions { result.contains(position) }
   }
 
+  claim if succeeds {
+    identical(result.centre, centre)
+      and (positions.is_empty()
+        or any position in positions { vector.distance(centre, position) == result.radius })
+  }
+
+  claim if fails { fails :radius_overflows }
+  claim if vector.is_moderate(centre)
+      and (every position in positions { vector.is_moderate(position) }) {
+    succeeds
+  }
+
   var radius = 0.0
-  for position in positions {
+  for at, position in positions {
+    invariant if at == 0 {
+      radius == 0.0
+    } else {
+      any done in positions[..at] { vector.distance(centre, done) == radius }
+    }
+
     distance = vector.distance(centre, position)
     if not distance.is_finite() { fail :radius_overflows }
     if distance > radius { radius = distance }

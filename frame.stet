@@ -4,13 +4,29 @@
 
 pub type Frame<n> { low: [F64; n], high: [F64; n], origin: [F64; n], unit: F64 }
 
+spec fn is_drawn_from<n>(corner: [F64; n], positions: [[F64; n]]) -> Bool {
+  every axis in 0..n {
+    any position in positions { identical(position[axis], corner[axis]) }
+  }
+}
+
+pub spec fn Frame.is_spanned_by<n>(self, positions: [[F64; n]]) -> Bool {
+  is_drawn_from(@low, positions) and is_drawn_from(@high, positions)
+}
+
 // The positions have to be finite.
 pub fn Frame.around<n>(positions: [[F64; n]]) -> Frame<n> {
   require not positions.is_empty()
 
+  claim result.is_spanned_by(positions)
+
   var low = positions[0], high = positions[0]
   for position in positions {
+    invariant is_drawn_from(low, positions) and is_drawn_from(high, positions)
+
     for axis in 0..n {
+      invariant is_drawn_from(low, positions) and is_drawn_from(high, positions)
+
       if position[axis] < low[axis] { low[axis] = position[axis] }
       if position[axis] > high[axis] { high[axis] = position[axis] }
     }
@@ -37,6 +53,12 @@ pub fn Frame.to_local<n>(self, position: [F64; n]) -> [F64; n] {
 // Converts a mean of local positions back. A mean is inside their bounding box, so the clamp only
 // undoes rounding, which could otherwise carry a coordinate past the largest F64.
 pub fn Frame.mean_from_local<n>(self, mean: [F64; n]) -> [F64; n] {
+  claim every axis, x in result {
+    if x.is_finite() and @low[axis].is_finite() and @high[axis].is_finite() {
+      x == @low[axis] or @low[axis] <= x <= @high[axis]
+    }
+  }
+
   var position = mean
   for axis in 0..n {
     position[axis] = (@origin[axis] + mean[axis] * @unit).clamp(@low[axis], @high[axis])

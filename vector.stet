@@ -36,10 +36,38 @@ pub fn squared_distance<n>(a: [F64; n], b: [F64; n]) -> F64 {
 
 // This is accurate even where the distance's square would overflow or underflow.
 pub fn distance<n>(a: [F64; n], b: [F64; n]) -> F64 {
+  claim not (result < 0.0)
+  claim if is_moderate(a) and is_moderate(b) { result.is_finite() }
+
   squared = squared_distance(a, b)
   if squared >= least_exact_square and squared.is_finite() { return squared.sqrt() }
 
-  var length = 0.0
-  for axis in 0..n { length = length.hypot(a[axis] - b[axis]) }
-  length
+  // Measured in units of the widest gap, the squares are at most 1.
+  var widest = 0.0
+  for axis in 0..n {
+    invariant not (widest < 0.0)
+    invariant if is_moderate(a) and is_moderate(b) { 0.0 <= widest <= 3e50 }
+    invariant every done in 0..axis { not ((a[done] - b[done]).abs() > widest) }
+
+    widest = max(widest, (a[axis] - b[axis]).abs())
+  }
+
+  if widest == 0.0 or not widest.is_finite() { return widest }
+
+  var sum = 0.0
+  for axis in 0..n {
+    invariant not (sum < 0.0)
+    invariant if is_moderate(a) and is_moderate(b) { 0.0 <= sum <= 2.0 * F64(axis) }
+
+    share = (a[axis] - b[axis]) / widest
+    prove if is_moderate(a) and is_moderate(b) { share.abs() <= 1.0 }
+    sum += share * share
+  }
+
+  widest * sum.sqrt()
+}
+
+// The prover only follows rounding below 1e60.
+pub spec fn is_moderate<n>(position: [F64; n]) -> Bool {
+  every x in position { x.abs() <= 1e50 }
 }
