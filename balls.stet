@@ -56,6 +56,7 @@ pub fn enclose<Point: Copy, n>(
   require n >= 1
 
   claim terminates
+  claim never panics except [centre_was_lost]
 
   // Every point is inside, and not just because the radius is infinite.
   claim if succeeds {
@@ -146,12 +147,13 @@ fn locate<n>(positions: [[F64; n]], seed: i128) -> ([F64; n], List<Size>) {
   prove every i, site in sites { site.index == i }
   support = welzl.search(sites, seed)
   centre = frame.mean_from_local(support.centre)
-  if not is_finite(support.centre) or not is_finite(centre) {
-    panic("a Support's centre is a mean of finite positions")
-  }
+  if not is_finite(support.centre) or not is_finite(centre) { centre_was_lost() }
 
   (centre, support.indexes())
 }
+
+// Only a bug gets here. Ruling it out would take a proof about rounding in the search's geometry.
+fn centre_was_lost() -> never { panic("a Support's centre is a mean of finite positions") }
 
 // The final pass. It measures the radius just as `contains` does, so that neither rounding nor the
 // search's tolerance can leave a position outside.

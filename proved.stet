@@ -1,5 +1,5 @@
-// A generic function is proved for the types that it's called with, so this file calls `enclose` in
-// each dimension that README.md names. The package's users can't import it.
+// A generic function is proved for the types and closures that it's called with, so this file calls
+// `enclose` in each way that README.md names. The package's users can't import it.
 
 import ./balls { Enclosure, enclose }
 
@@ -17,4 +17,40 @@ pub fn in_3_dimensions(points: [[F64; 3]], seed: i128) -> Enclosure<[F64; 3], 3>
 
 pub fn in_4_dimensions(points: [[F64; 4]], seed: i128) -> Enclosure<[F64; 4], 4> {
   enclose(points, seed, point => point)
+}
+
+// A record that holds other data beside any coordinates at all.
+pub data Labelled<n> { label: Text, position: [F64; n] }
+
+pub fn labelled_in_1(points: [Labelled<1>], seed: i128) -> Enclosure<Labelled<1>, 1> {
+  enclose(points, seed, point => point.position)
+}
+
+pub fn labelled_in_2(points: [Labelled<2>], seed: i128) -> Enclosure<Labelled<2>, 2> {
+  enclose(points, seed, point => point.position)
+}
+
+pub fn labelled_in_3(points: [Labelled<3>], seed: i128) -> Enclosure<Labelled<3>, 3> {
+  enclose(points, seed, point => point.position)
+}
+
+pub fn labelled_in_4(points: [Labelled<4>], seed: i128) -> Enclosure<Labelled<4>, 4> {
+  enclose(points, seed, point => point.position)
+}
+
+pub data Town { name: Text, east: F64, north: F64 }
+
+pub fn towns(points: [Town], seed: i128) -> Enclosure<Town, 2> {
+  enclose(points, seed, town => [town.east, town.north])
+}
+
+pub data Vertex { x: F32, y: F32, z: F32 }
+
+pub fn vertices(points: [Vertex], seed: i128) -> Enclosure<Vertex, 3> {
+  enclose(points, seed, vertex => [F64(vertex.x), F64(vertex.y), F64(vertex.z)])
+}
+
+// The points are ids, and the function looks them up in a table that it has captured.
+pub fn looked_up(ids: [u16], rows: [[F64; 3]], seed: i128) -> Enclosure<u16, 3> {
+  enclose(ids, seed, id => rows.get(id) else [0.0; 3])
 }
