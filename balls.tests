@@ -64,6 +64,14 @@ test "a square in space is fixed by one of its diagonals" (seed: Int) {
   expect found.boundary_indexes == [0, 2] or found.boundary_indexes == [1, 3]
 }
 
+test "a corner that ties only up to rounding is left out of the boundary" (seed: Int) {
+  for turn in 0..20 {
+    (x, y) = (F64(turn).cos(), F64(turn).sin())
+    right_triangle: List<[F64; 2]> = [[3.0 * x, 3.0 * y], [0.0, 0.0], [-4.0 * y, 4.0 * x]]
+    expect around(right_triangle, seed).boundary_indexes == [0, 2]
+  }
+}
+
 test "a regular simplex needs all its corners" (seed: Int) {
   var corners = [[0.0; 12]; 12]
   for i in 0..12 { corners[i][i] = 1.0 }

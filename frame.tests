@@ -21,3 +21,10 @@ test "rounding can't carry a mean past the largest F64" {
   frame = Frame<1>.around([[0.0], [F64.max_value()]])
   expect frame.mean_from_local([2.0000000000000004]) == [F64.max_value()]
 }
+
+test "neighbouring F64s are brought to a size of about 1, whichever the origin rounds to" {
+  bits = F64(each(1e-300, 1.0, 1e300)).bits() + each(0, 1)
+  (low, high) = (F64.from_bits(bits), F64.from_bits(bits + 1))
+  frame = Frame<1>.around([[low], [high]])
+  expect 1.0 <= frame.to_local([high])[0] - frame.to_local([low])[0] < 4.0
+}

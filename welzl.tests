@@ -102,3 +102,21 @@ test "the tolerance ends a cycle that rounding causes" {
     expect steps <= 50
   }
 }
+
+test "a stall widens the tolerance slowly, and growth takes that back" {
+  sites = sites_at(line(1000))
+  var state = Search<1> { sites, support: Support<1>.new(sites[0]) }
+  state.largest_size = u64.max_value()  // No ball is larger, so every step stalls.
+  while state.step() is not none {}
+  expect least_tolerance < state.tolerance and F64(state.tolerance) * tolerance_unit <= 2e-14
+
+  state.largest_size = 0
+  state.sites.push(Site { index: 1000, position: [1.5] })
+  expect state.step() == 1000 and state.tolerance == least_tolerance
+}
+
+test "a tiny ball's tolerance goes by the size of the frame" {
+  sites = sites_at<1>([[1.0], [1.0 + F64.epsilon()]])
+  var state = Search<1> { sites, support: Support<1>.new(sites[0]) }
+  expect state.step() is none
+}
