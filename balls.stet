@@ -144,7 +144,9 @@ fn locate<n>(positions: [[F64; n]], seed: i128) -> ([F64; n], List<Size>) {
     Site { index, position: frame.to_local(positions[index]) }
   })
 
+  // So different members have different indexes, and each is in range.
   prove every i, site in sites { site.index == i }
+
   support = welzl.search(sites, seed)
   centre = frame.mean_from_local(support.centre)
   if not is_finite(support.centre) or not is_finite(centre) { centre_was_lost() }

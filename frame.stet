@@ -22,11 +22,7 @@ pub fn Frame.around<n>(positions: [[F64; n]]) -> Frame<n> {
 
   var low = positions[0], high = positions[0]
   for position in positions {
-    invariant is_drawn_from(low, positions) and is_drawn_from(high, positions)
-
     for axis in 0..n {
-      invariant is_drawn_from(low, positions) and is_drawn_from(high, positions)
-
       if position[axis] < low[axis] { low[axis] = position[axis] }
       if position[axis] > high[axis] { high[axis] = position[axis] }
     }

@@ -71,6 +71,8 @@ pub fn Support.admit<n>(edit self, site: Site<n>) {
   loop {
     invariant are_different(@members)
     invariant every member in @members { is_among(member.site, (old self).sites()) }
+
+    // No member was outside the ball, and the site was, so it won't be a member twice.
     invariant every member in @members { not identical(member.site, site) }
 
     // As the site takes weight from the members, the centre moves along the normal. So it stays
