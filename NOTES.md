@@ -10,7 +10,8 @@
 3. Reordering or repeating my points, or changing the seed, doesn't change the ball, beyond rounding.
 4. The boundary points are my own, there's at most one more of them than the dimension, and they alone give the same ball.
 5. Empty input and coordinates that aren't finite are refused. Collinear, coplanar and coincident points never are.
-6. The expected time is linear in the number of points, and no input overflows the stack.
+6. Every call ends, the expected time is linear in the number of points, and no input overflows the stack.
+7. The seed decides the order of the search, so someone who doesn't know it can't choose a slow order.
 
 ## Other rules
 - A point that's on the surface only by a tie, such as the third corner of a square, is left out of the boundary.

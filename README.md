@@ -39,17 +39,35 @@ It fails with `:no_points`, with `:not_finite(index)` if a point has a NaN or an
 ## Accuracy and speed
 The radius is the smallest to within 1e-12 of its size. The centre is usually as close, but can be off by up to 1e-6 of the radius when extra points lie almost on the surface, since the last digits of the input then move it that far. On top of both comes rounding the centre to F64s, which shows if a tiny ball is far from the origin. The seed, the order and repeats change the ball only within those limits. If several sets of points fix the ball, as a square's two diagonals do, they may change which set you get.
 
-The expected time is linear in the number of points, and grows with the dimension. On one core, ten points in 3D took about 1 µs, a million took 40 to 100 ms, and a million in 10 dimensions took up to 0.5 s. It works on two copies of the coordinates, and doesn't recurse. If someone could order the points to slow you down, use a seed that they can't guess.
+The expected time is linear in the number of points, and grows with the dimension. On one core, ten points in 3D took about 1 µs, a million took 40 to 100 ms, and a million in 10 dimensions took up to 0.5 s. It works on two copies of the coordinates, and doesn't recurse. Someone who knows the seed can order the points so that the time is quadratic, which is over a minute for 260,000 points. So if others supply the points, use a seed that they can't guess. Only its low 64 bits count.
 
 ## What's proved
-These are proved of every call that returns, for points that are arrays of 1 to 4 coordinates. Other point types and dimensions run the same code, and are only tested.
-- The ball's radius is finite, and `contains` is true for every point. That `contains` measures distance correctly is only tested.
-- The boundary has at most n + 1 points, and each is the input point at its index.
-- `:no_points` is the answer exactly when the input is empty, and `:not_finite` exactly when some coordinate isn't finite.
+The proofs cover every input and seed for these kinds of point, which are listed in proved.stet:
+- arrays of 1 to 4 coordinates, and records that hold such an array beside other data
+- a record with two F64 fields, as in the example above, and a vertex with three F32 fields
+- ids that the function looks up in a table of 3D positions
+
+Stet proves generic code for one type and function at a time, so that's where the proofs stop. Yours runs the same code, and only `enclose` itself sees the type. To have a rule proved for your own type, write it as a claim on your function that calls `enclose`.
+
+- Every call ends, and it can't panic or run out of stack, apart from the one check below. That it ends soon is only tested.
+- `contains` is true for every point, and the radius is finite and is exactly the distance to the farthest one. Both measure with the package's own distance, whose accuracy is only tested.
+- The centre is inside the points' bounding box.
+- The boundary has from 1 to n + 1 points. Each is the input point at its index, and the indexes rise, with no repeats.
+- `:no_points` is the answer exactly when the input is empty, and `:not_finite` exactly when some coordinate isn't finite. It names the first such point.
+- Finite points are never refused if no coordinate is larger than 1e50 in size. The prover can't follow rounding much further.
+
+## What's checked on every call
+The search's centre has to be finite, or `enclose` panics. No input is known to cause that, and the proofs about the ball and the boundary are of the calls that pass it.
+
+`stet add` reports that panic, and one unproved guard, which is the index that fetches a boundary point. The guard stays in the code because the compiler's quick search can't remove it, but the proofs above show that it never fails.
 
 ## What's only tested
 - The ball is the smallest, within the limits above, whatever the seed, order and repeats.
-- The boundary isn't empty, lies on the surface and gives the same ball.
-- Finite points get a ball unless its radius overflows. The search isn't proved to end, and that its centre is finite is checked on every call.
+- The boundary lies on the surface and gives the same ball.
+- `contains` measures distance correctly, to within 2e-15 of its size, or the gap between the tiniest F64s.
+- Finite points beyond 1e50 get a ball unless its radius overflows.
+- The expected time is linear. The tests count how often the search looks at each point, from 100 points to 10,000, and on average that stays under 8 times in 3D and 19 in 10 dimensions. test/million.stet runs a million points against a time limit.
+- The seed decides the order, and an order that's slow for one seed is quick for others.
+- A cycle that's caused by rounding ends within a few dozen steps. The proof that the search ends allows far more.
 
-tests/ checks these against a model in exact arithmetic, on degenerate and nearly degenerate points in up to 10 dimensions, at sizes from 1e-322 to the largest F64. test/million.stet runs a million points at a time. The linear time is only measured.
+tests/ checks the first four against a model in exact arithmetic, on degenerate and nearly degenerate points in up to 10 dimensions, at sizes from 1e-322 to the largest F64. slow/hostile_order.stet checks the accuracy of a quadratic search. It takes a minute or two, so build and run it by hand.
