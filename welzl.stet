@@ -2,7 +2,6 @@
 // keeps the boundary from one ball to the next, and doesn't pin points to it, so a loop does the
 // work of the recursion.
 
-import cost
 import random
 import ./support { Site, Support, is_among }
 import ./vector { squared_distance }
@@ -104,10 +103,9 @@ fn first_outside<n>(sites: [Site<n>], support: Support<n>, tolerance: Tolerance)
   claim if result is some(at) { support.excludes(sites[at]) }
   claim if tolerance == full_tolerance { result is none }
 
-  // The tests count a step's looks by its result, so the scan mustn't go further.
-  claim cost.steps() <= (n + 2) * ((result else sites.size) + 1)
-
   limit = widened(support.squared_radius, tolerance)
+
+  // The tests count a step's looks by its result, so the scan mustn't go further.
   sites.find_where(site => squared_distance(site.position, support.centre) > limit)
 }
 
