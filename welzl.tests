@@ -1,4 +1,6 @@
 import math { tau }
+import ./balls
+import ./tests/exact
 
 fn sites_at<n>(positions: [[F64; n]]) -> List<Site<n>> {
   List.filled_by(positions.size, index => Site { index, position: positions[index] })
@@ -80,6 +82,34 @@ test "a long search doesn't lose accuracy" {
   wanted = line(3000).map(position => [2.0 * position[0] - 1.0]) + [[1.0], [1.0 + 8e-15]]
   support = search(sites_at(arranged_against(777, wanted)), 777)
   expect support.squared_radius.sqrt().is_near(1.0 + 4e-15, 1e-15)
+}
+
+// One corner of a triangle creeps away from the opposite side, so that each position is outside the
+// ball of those before it. The steps are small enough for their rounding to add up, and if that
+// side is a diameter, they hardly grow the radius.
+fn creeping_triangle(edit rng: random.Rng, count: Size) -> List<[F64; 2]> {
+  height = if rng.chance(0.5) { 0.0 } else { 0.9 * rng.float() }
+  half_side = (1.0 - height * height).sqrt()
+  slope = F64(10.0).pow(-1.0 - 8.0 * rng.float())
+  step = F64(10.0).pow(-8.0 - 6.0 * rng.float())
+
+  // The third position is inside, and keeps the centre away from the middle of the frame.
+  level: List<[F64; 2]> = [[-half_side, height], [half_side, height], [0.9, 0.0]]
+  (level + List.filled_by(count, i => [0.0, -1.0 - F64(i) * step])).map(p => [
+    p[0] - slope * p[1],
+    p[1] + slope * p[0],
+  ])
+}
+
+// README.md allows 1e-12 at any size, so an error that grows with the count has to be well under
+// that here.
+test "rounding doesn't add up, whatever order the points come in" (seed: Int) {
+  var rng = random.new(seed)
+  wanted = creeping_triangle(edit rng, 30_000)
+  smallest = exact.smallest_ball(wanted[..3] + [wanted[wanted.size - 1]]).radius
+
+  found = balls.enclose(arranged_against(seed, wanted), seed, point => point).ball.radius
+  expect found.is_near(smallest, 1e-13 * smallest)
 }
 
 test "the tolerance ends a cycle that rounding causes" {
