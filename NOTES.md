@@ -1,7 +1,7 @@
 # Notes
 
 ## Open questions about the spec
-- **Which form of Welzl's algorithm?** This is the form of Matoušek, Sharir and Welzl: shuffle the points, and when one is outside, put it on the boundary and look at the earlier ones again. The first form pins points to the boundary by recursion. In floats, that sometimes gives too large a ball for nearly coincident points on one circle, even with a tolerance, and the spec says that such points are fine.
+- **Which form of Welzl's algorithm?** This is the form of Matoušek, Sharir and Welzl: shuffle the points, and when one is outside, put it on the boundary and look at the earlier ones again. The first form pins points to the boundary by recursion. In floats, that sometimes gives too large a ball for nearly coincident points on one circle, even with a tolerance, and the spec says that such points are fine. After 1,000 such changes to the boundary, the search takes the farthest point each time, as Gärtner's does, since rounding adds up in a long search. A shuffled input in up to 10 dimensions hasn't been seen to need that many.
 - **What if the radius is too large for an F64?** That takes coordinates near 1e308. The spec doesn't say, so it's refused, since an infinite radius isn't the smallest.
 
 ## Rules that must always hold

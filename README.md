@@ -39,7 +39,7 @@ It fails with `:no_points`, with `:not_finite(index)` if a point has a NaN or an
 ## Accuracy and speed
 The radius is the smallest to within 1e-12 of its size. The centre is usually as close, but can be off by up to 1e-6 of the radius when extra points lie almost on the surface, since the last digits of the input then move it that far. On top of both comes rounding the centre to F64s, which shows if a tiny ball is far from the origin. The seed, the order and repeats change the ball only within those limits. If several sets of points fix the ball, as a square's two diagonals do, they may change which set you get.
 
-The expected time is linear in the number of points, and grows with the dimension. On one core, ten points in 3D took about 1 µs, a million took 40 to 100 ms, and a million in 10 dimensions took up to 0.5 s. It works on two copies of the coordinates, and doesn't recurse. Someone who knows the seed can order the points so that the time is quadratic, which is over a minute for 260,000 points. So if others supply the points, use a seed that they can't guess. Only its low 64 bits count.
+The expected time is linear in the number of points, and grows with the dimension. On one core, ten points in 3D took about 1 µs, a million took 40 to 100 ms, and a million in 10 dimensions took up to 0.5 s. It works on two copies of the coordinates, and doesn't recurse. Someone who knows the seed can order the points so that the search goes through them all about a thousand times, which took 8 s for a million in 3D. So if others supply the points, use a seed that they can't guess. Only its low 64 bits count.
 
 ## What's proved
 The proofs cover every input and seed for these kinds of point, which are listed in proved.stet:
@@ -67,7 +67,7 @@ The search's centre has to be finite, or `enclose` panics. No input is known to 
 - `contains` measures distance correctly, to within 2e-15 of its size, or the gap between the tiniest F64s.
 - Finite points beyond 1e50 get a ball unless its radius overflows.
 - The expected time is linear. The tests count how often the search looks at each point, from 100 points to 10,000, and on average that stays under 8 times in 3D and 19 in 10 dimensions. test/million.stet runs a million points against a time limit.
-- The seed decides the order, and an order that's slow for one seed is quick for others.
+- The seed decides the order, and an order that's slow for one seed is quick for others. Even for that seed, its time is linear.
 - A cycle that's caused by rounding ends within a few dozen steps. The proof that the search ends allows far more.
 
-tests/ checks the first four against a model in exact arithmetic, on degenerate and nearly degenerate points in up to 10 dimensions, at sizes from 1e-322 to the largest F64. slow/hostile_order.stet checks the accuracy of a quadratic search. It takes a minute or two, so build and run it by hand.
+tests/ checks the first four against a model in exact arithmetic, on degenerate and nearly degenerate points in up to 10 dimensions, at sizes from 1e-322 to the largest F64. welzl.tests and test/hostile_order.stet check the accuracy on up to 260,000 points that are ordered against the seed.

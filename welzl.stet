@@ -1,6 +1,7 @@
 // Welzl's algorithm with his move-to-front rule, in the form of Matoušek, Sharir and Welzl. That
 // keeps the boundary from one ball to the next, and doesn't pin points to it, so a loop does the
-// work of the recursion.
+// work of the recursion. A search that runs long finishes by Gärtner's rule, which is to admit the
+// farthest site.
 
 import random
 import ./support { Site, Support, is_among }
@@ -17,6 +18,11 @@ const least_tolerance = 256
 // though the longest stalls that have been seen are a few dozen steps.
 const full_tolerance = 1 << 56
 
+// Each admission leaves a little rounding in the centre, and may widen the tolerance. This many
+// stay well within the accuracy that's promised, and a million points in 10 dimensions need about
+// half as many. But an order that's built against the seed has one for every site.
+const most_admissions_in_order = 1000
+
 type Tolerance = Int where 0 <= it <= full_tolerance
 
 type Search<n> {
@@ -25,6 +31,8 @@ type Search<n> {
   // The bits of the largest squared radius so far. F64s that aren't negative sort as their bits do.
   largest_size: u64 = 0,
   tolerance: Tolerance = least_tolerance,
+  // How many more sites may be admitted just because they come first.
+  patience: Size = most_admissions_in_order,
 }
 
 // Returns the smallest ball around the sites, whose positions have to be local to their Frame.
@@ -61,8 +69,8 @@ fn Search.new<n>(take sites: List<Site<n>>, seed: i128) -> Search<n> {
   Search { sites, support }
 }
 
-// Admits the first site that's outside the ball, and returns how many sites came before it, which
-// is the measure of its work. It returns none when the search is over.
+// Admits a site that's outside the ball, and returns how many others it looked at, which is the
+// measure of its work. It returns none when the search is over.
 fn Search.step<n>(edit self) -> Size? {
   // It makes the ball larger than ever, or else the tolerance wider.
   claim if result is not none {
@@ -79,7 +87,14 @@ fn Search.step<n>(edit self) -> Size? {
   }
 
   if @tolerance == full_tolerance { return none }
-  at = try first_outside(@sites, @support, @tolerance)
+  first = try first_outside(@sites, @support, @tolerance)
+  (at, passed) = if @patience > 0 {
+    @patience -= 1
+    (first, first)
+  } else {
+    (farthest_outside(first, @sites, @support), @sites.size - 1)
+  }
+
   @support.admit(@sites[at])
 
   // In exact arithmetic every admission makes the ball larger. While that stalls, rounding may have
@@ -95,7 +110,7 @@ fn Search.step<n>(edit self) -> Size? {
 
   // A site that was outside once is likely to be again, so it's looked at first from now on.
   @sites[..at + 1].rotate_right(1)
-  at
+  passed
 }
 
 fn first_outside<n>(sites: [Site<n>], support: Support<n>, tolerance: Tolerance) -> Size? {
@@ -107,6 +122,22 @@ fn first_outside<n>(sites: [Site<n>], support: Support<n>, tolerance: Tolerance)
 
   // The tests count a step's looks by its result, so the scan mustn't go further.
   sites.find_where(site => squared_distance(site.position, support.centre) > limit)
+}
+
+// Returns where the site that's farthest outside is. `first` is where the first one outside is.
+fn farthest_outside<n>(first: Size, sites: [Site<n>], support: Support<n>) -> Size {
+  require first < sites.size
+
+  claim result < sites.size
+  claim if support.excludes(sites[first]) { support.excludes(sites[result]) }
+
+  var farthest = first, most = squared_distance(sites[first].position, support.centre)
+  for at in first + 1..sites.size {
+    squared = squared_distance(sites[at].position, support.centre)
+    if squared > most { (farthest, most) = (at, squared) }
+  }
+
+  farthest
 }
 
 fn widened(squared_radius: F64, tolerance: Tolerance) -> F64 {

@@ -69,11 +69,27 @@ test "an order that's slow for one seed is quick for the others" {
   expect expected_looks(hostile) <= 3.5
 }
 
+// The copies at the front are inside from the start, so every step has to look past them.
+test "the looks at each site don't grow even in an order that's built against the seed" {
+  count = each(5000, 50_000)
+  wanted = List.filled(count, [0.0]) + line(count)
+  expect looks_per_site(arranged_against(777, wanted), 777) <= 1100.0
+}
+
 test "a step moves the site that it admits to the front, and keeps the others in order" {
   sites = sites_at<1>([[0.0], [0.0], [0.0], [1.0], [-1.0]])
   var state = Search<1> { sites, support: Support<1>.new(sites[0]) }
   expect state.step() == 3 and state.sites.map(site => site.index) == [3, 0, 1, 2, 4]
   expect state.step() == 4 and state.sites.map(site => site.index) == [4, 3, 0, 1, 2]
+  expect state.step() is none
+}
+
+test "a search that has run long admits the farthest site, having looked at them all" {
+  sites = sites_at<1>([[0.0], [0.25], [0.5], [-1.0], [0.75]])
+  var state = Search<1> { sites, support: Support<1>.new(sites[0]), patience: 1 }
+  expect state.step() == 1 and state.sites.map(site => site.index) == [1, 0, 2, 3, 4]
+  expect state.step() == 4 and state.sites.map(site => site.index) == [3, 1, 0, 2, 4]
+  expect state.step() == 4 and state.sites.map(site => site.index) == [4, 3, 1, 0, 2]
   expect state.step() is none
 }
 
@@ -120,7 +136,7 @@ test "the tolerance ends a cycle that rounding causes" {
   ])
 
   // No input is known to cycle at the least tolerance, but these near twins do at none.
-  var state = Search<2> { sites, support: Support<2>.new(sites[0]) }
+  var state = Search<2> { sites, support: Support<2>.new(sites[0]), patience: each(0, 2000) }
   for _ in 0..1000 {
     state.tolerance = 0
     expect state.step() is not none
