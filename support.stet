@@ -26,6 +26,9 @@ pub type Support<n> {
   claim not (@squared_radius < 0.0)
   claim every member in @members { not @excludes(member.site) }
 
+  // With a negative weight, a smaller ball would hold the members.
+  claim every member in @members { not (member.weight < 0.0) }
+
   // No site is a member twice.
   claim are_different(@members)
 
@@ -69,6 +72,7 @@ pub fn Support.admit<n>(edit self, site: Site<n>) {
 
   var weight = 0.0
   loop {
+    invariant not (weight < 0.0) and every member in @members { not (member.weight < 0.0) }
     invariant are_different(@members)
     invariant every member in @members { is_among(member.site, (old self).sites()) }
 
@@ -80,7 +84,7 @@ pub fn Support.admit<n>(edit self, site: Site<n>) {
     projection = flat.project(site.position, @members.map(member => member.site.position))
     excess = squared_distance(site.position, @centre)
       - squared_distance(@members[0].site.position, @centre)
-    needed = max(excess, 0.0) / (2.0 * dot(projection.normal, projection.normal))
+    needed = weight_to_close(excess, projection.normal)
     (leaver, available) = first_to_run_out(@members, projection)
 
     // A lone member keeps half the weight, and n + 1 members leave no direction to move in.
@@ -104,10 +108,19 @@ pub fn Support.admit<n>(edit self, site: Site<n>) {
   }
 }
 
+// Returns how much weight a site has to gain for its excess to reach 0.
+fn weight_to_close<n>(excess: F64, normal: [F64; n]) -> F64 {
+  claim not (result < 0.0)
+
+  // Rounding can take an excess that has almost gone just below 0.
+  max(excess, 0.0) / (2.0 * dot(normal, normal))
+}
+
 fn give_up_weight<n>(edit members: [Member<n>], step: F64, projection: flat.Projection<n>) {
   require members.size <= n + 1
 
   claim every i, member in members { identical(member.site, (old members)[i].site) }
+  claim every member in members { not (member.weight < 0.0) }
 
   for i, edit member in members {
     // Rounding can take a weight that has run out just below 0.
@@ -120,6 +133,7 @@ fn first_to_run_out<n>(members: [Member<n>], projection: flat.Projection<n>) -> 
   require 1 <= members.size <= n + 1
 
   claim result.0 < members.size
+  claim if (every member in members { not (member.weight < 0.0) }) { not (result.1 < 0.0) }
 
   var first: Size = 0, least = F64.infinity()
   for i, member in members {

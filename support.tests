@@ -29,6 +29,13 @@ test "a right triangle is fixed by its longest side" {
   expect support.is_ball([3.0, 4.0], 25.0) and support.indexes() == [0, 2]
 }
 
+test "a triangle that's only just obtuse loses its blunt corner" {
+  beyond = each(1e-6, 1e-8, 1e-10, 1e-11)
+  support = support_of<2>([[0.0, 0.0], [6.0, 0.0], [6.0 + beyond, 8.0]])
+  half = 3.0 + beyond / 2.0
+  expect support.is_ball([half, 4.0], half * half + 16.0) and support.members.size == 2
+}
+
 test "a site in line with the members replaces the nearer one" {
   support = support_of<3>([[0.0; 3], [1.0; 3], [4.0; 3]])
   expect support.is_ball([2.0; 3], 12.0) and support.indexes() == [0, 2]
