@@ -59,6 +59,7 @@ fn Search.new<n>(take sites: List<Site<n>>, seed: i128) -> Search<n> {
   require not sites.is_empty()
 
   claim result.is_drawn_from(old sites)
+  claim every site in old sites { is_among(site, result.sites) }
 
   // In a random order, the chance that site i is outside the ball of those before it is at most
   // (n + 1) / i. That pays for looking at them again.
@@ -78,8 +79,10 @@ fn Search.step<n>(edit self) -> Size? {
       or (@largest_size == old @largest_size and @tolerance > old @tolerance)
   }
 
-  // The search never gives up while a site is outside.
-  claim if result is none { first_outside(@sites, @support, @tolerance) is none }
+  // The search never gives up while a site is outside by more than the tolerance, and it doesn't
+  // lose a site that could be.
+  claim if result is none { holds_all(@sites, @support, @tolerance) }
+  claim every site in old @sites { is_among(site, @sites) }
 
   claim every site in @sites { is_among(site, old @sites) }
   claim every site in @support.sites() {
@@ -110,12 +113,24 @@ fn Search.step<n>(edit self) -> Size? {
 
   // A site that was outside once is likely to be again, so it's looked at first from now on.
   @sites[..at + 1].rotate_right(1)
+  prove every i, site in old @sites {
+    identical(@sites[if i == at { 0 } else if i < at { i + 1 } else { i }], site)
+  }
+
   passed
+}
+
+spec fn holds_all<n>(sites: [Site<n>], support: Support<n>, tolerance: Tolerance) -> Bool {
+  every site in sites {
+    not (squared_distance(site.position, support.centre)
+      > widened(support.squared_radius, tolerance))
+  }
 }
 
 fn first_outside<n>(sites: [Site<n>], support: Support<n>, tolerance: Tolerance) -> Size? {
   claim if result is some(at) { at < sites.size }
   claim if result is some(at) { support.excludes(sites[at]) }
+  claim if result is none { holds_all(sites, support, tolerance) }
   claim if tolerance == full_tolerance { result is none }
 
   limit = widened(support.squared_radius, tolerance)
