@@ -76,6 +76,14 @@ test "every subset of a 3 by 3 grid keeps the rules" {
   }
 }
 
+// Rounding can keep a third corner in the boundary here, though it's only on the surface by a tie.
+test "a thin rectangle keeps the rules" {
+  (width, height) = (each(999.9, 1000.0, 1e6), each(0.01, 0.3))
+  for seed in 0..24 {
+    expect_model<2>([[0.0, 0.0], [width, 0.0], [width, height], [0.0, height]], seed)
+  }
+}
+
 type FewPoints = List<[F64; 2]> where it.size <= 4
 
 test "any floats are either refused or get the model's ball" (points: FewPoints, seed: Int) {
