@@ -15,7 +15,7 @@ const tolerance_unit = F64.epsilon() / 16.0
 const least_tolerance = 256
 
 // This is a share of 1, at which no site is outside. Every search would end here if not before,
-// though the longest stalls that have been seen are a few dozen steps.
+// though the longest cycles that have been seen last a few dozen steps.
 const full_tolerance = 1 << 56
 
 // Each admission leaves a little rounding in the centre, and may widen the tolerance. This many

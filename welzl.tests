@@ -47,8 +47,8 @@ fn arranged_against<n>(seed: Int, wanted: [[F64; n]]) -> List<[F64; n]> {
   positions
 }
 
-// The limits are about a fifth above what's measured. Without the shuffle, the line takes count / 2
-// looks, and without move-to-front, the larger shells in 10 dimensions take 23.
+// The limits are about a fifth above what's measured. Without the shuffle, the line takes 50 looks
+// or more, and without move-to-front, the larger shells in 10 dimensions take 23.
 test "the looks at each site don't grow with the number of sites" {
   count = each(100, 1000, 10_000)
   expect expected_looks(line(count)) <= 3.5
@@ -96,8 +96,10 @@ test "a search that has run long admits the farthest site, having looked at them
 test "a long search doesn't lose accuracy" {
   // Each site is admitted in turn, and the last is outside by just twice the tolerance.
   wanted = line(3000).map(position => [2.0 * position[0] - 1.0]) + [[1.0], [1.0 + 8e-15]]
-  support = search(sites_at(arranged_against(777, wanted)), 777)
-  expect support.squared_radius.sqrt().is_near(1.0 + 4e-15, 1e-15)
+  sites = sites_at(wanted)
+  var state = Search<1> { sites, support: Support<1>.new(sites[0]), patience: sites.size }
+  while state.step() is not none {}
+  expect state.support.squared_radius.sqrt().is_near(1.0 + 4e-15, 1e-15)
 }
 
 // One corner of a triangle creeps away from the opposite side, so that each position is outside the

@@ -1,5 +1,5 @@
 // Encloses a million points at a time. In the line, each is outside the ball of those before it, so
-// it would take minutes without the shuffle, and a recursion would overflow the stack.
+// admitting them in turn would take minutes, and a recursion would overflow the stack.
 
 import balls
 import math { tau }
