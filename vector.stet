@@ -7,11 +7,7 @@ pub fn dot<n>(a: [F64; n], b: [F64; n]) -> F64 {
   claim if identical(a, b) { not (result < 0.0) and not identical(result, -0.0) }
 
   var sum = 0.0
-  for axis in 0..n {
-    invariant if identical(a, b) { not (sum < 0.0) and not identical(sum, -0.0) }
-
-    sum += a[axis] * b[axis]
-  }
+  for axis in 0..n { sum += a[axis] * b[axis] }
 
   sum
 }

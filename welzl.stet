@@ -43,7 +43,6 @@ pub fn search<n>(take sites: List<Site<n>>, seed: i128) -> Support<n> {
 
   var state = Search<n>.new(sites, seed)
   while state.step() is not none {
-    invariant state.is_drawn_from(old sites)
     decreases (u64.max_value() - state.largest_size, full_tolerance - state.tolerance)
   }
 
