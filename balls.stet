@@ -41,6 +41,19 @@ pub fn Ball.contains<n>(self, position: [F64; n]) -> Bool {
   vector.distance(@centre, position) <= @radius
 }
 
+// Whether another ball lies inside this one. If so, this one `contains` every position that the
+// other does, with no tolerance. That takes a margin for rounding, so a ball that only just fits
+// may get a no, unless it's a point or has the same centre.
+//
+// It's false if either ball has a number that isn't finite, or a negative radius.
+pub fn Ball.holds<n>(self, other: Ball<n>) -> Bool {
+  @is_valid() and other.is_valid() and vector.reach(@centre, other.centre, other.radius) <= @radius
+}
+
+fn Ball.is_valid<n>(self) -> Bool {
+  is_finite(@centre) and @radius.is_finite() and @radius >= 0.0
+}
+
 // Returns the smallest ball around the points, which `contains` every one of them. `coordinates` is
 // called once for each point, and the size of its array is the dimension.
 //

@@ -3,6 +3,8 @@
 // Below this, a sum of squares may have lost digits to underflow.
 const least_exact_square = 1e-280
 
+const tiniest = 5e-324
+
 pub fn dot<n>(a: [F64; n], b: [F64; n]) -> F64 {
   claim if identical(a, b) { not (result < 0.0) and not identical(result, -0.0) }
 
@@ -68,6 +70,19 @@ pub fn distance<n>(a: [F64; n], b: [F64; n]) -> F64 {
   }
 
   widest * sum.sqrt()
+}
+
+// Returns a radius around `from` that takes in every position within `radius` of `centre`, when
+// both are measured by `distance`. It's the least such radius, up to rounding.
+pub fn reach<n>(from: [F64; n], centre: [F64; n], radius: F64) -> F64 {
+  if from == centre { return radius }
+  if radius == 0.0 { return distance(from, centre) }
+
+  // Rounding can break the triangle inequality. It can shrink the two short sides, and stretch the
+  // long one, by (n + 8) / 4 epsilons each. The 4 more are for this sum. Among the tiniest floats,
+  // it's half of one for each side, which can only add up to one whole.
+  margin = F64(n + 16) / 2.0 * F64.epsilon()
+  (distance(from, centre) + radius) * (1.0 + margin) + tiniest
 }
 
 // The prover only follows rounding below 1e60.
