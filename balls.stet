@@ -3,7 +3,7 @@
 pub module
 
 import ./frame { Frame }
-import ./support { Site }
+import ./point_site { PointSite }
 import ./vector
 import ./welzl
 
@@ -154,13 +154,13 @@ fn locate<n>(positions: [[F64; n]], seed: i128) -> ([F64; n], List<Size>) {
 
   frame = Frame<n>.around(positions)
   sites = List.filled_by(positions.size, index => {
-    Site { index, position: frame.to_local(positions[index]) }
+    PointSite { index, position: frame.to_local(positions[index]) }
   })
 
   // So different members have different indexes, and each is in range.
   prove every i, site in sites { site.index == i }
 
-  support = welzl.search(sites, seed)
+  support = welzl.search<PointSite<n>, n>(sites, seed)
   centre = frame.mean_from_local(support.centre)
   if not is_finite(support.centre) or not is_finite(centre) { centre_was_lost() }
 

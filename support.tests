@@ -1,12 +1,18 @@
+import ./point_site { PointSite }
+import ./vector { squared_distance }
+
 // Admits the positions in turn. Each has to be outside the ball so far.
-fn support_of<n>(positions: [[F64; n]]) -> Support<n> {
-  var support = Support<n>.new(Site { index: 0, position: positions[0] })
-  for index in 1..positions.size { support.admit(Site { index, position: positions[index] }) }
+fn support_of<n>(positions: [[F64; n]]) -> Support<PointSite<n>, n> {
+  var support = Support<PointSite<n>, n>.new(PointSite { index: 0, position: positions[0] })
+  for index in 1..positions.size {
+    support.admit(PointSite { index, position: positions[index] })
+  }
+
   support
 }
 
-fn Support.is_ball<n>(self, centre: [F64; n], squared_radius: F64) -> Bool {
-  squared_distance(@centre, centre) <= 1e-26 and @squared_radius.is_near(squared_radius, 1e-13)
+fn Support.is_ball(self, centre: [F64; n], squared_radius: F64) -> Bool {
+  squared_distance(@centre, centre) <= 1e-26 and @size.is_near(squared_radius, 1e-13)
 }
 
 test "two sites are the ends of a diameter" {

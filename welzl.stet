@@ -5,9 +5,8 @@
 
 import random
 import ./support { Site, Support, is_among }
-import ./vector { squared_distance }
 
-// A tolerance is a share of the squared radius, in these units.
+// A tolerance is a share of the ball's size, in these units.
 const tolerance_unit = F64.epsilon() / 16.0
 
 // A site has to be outside by this much to count, or else rounding would keep swapping sites that
@@ -25,10 +24,10 @@ const most_admissions_in_order = 1000
 
 type Tolerance = Int where 0 <= it <= full_tolerance
 
-type Search<n> {
-  sites: List<Site<n>>,
-  support: Support<n>,
-  // The bits of the largest squared radius so far. F64s that aren't negative sort as their bits do.
+type Search<S: Site<n>, n> {
+  sites: List<S>,
+  support: Support<S, n>,
+  // The bits of the largest size so far. F64s that aren't negative sort as their bits do.
   largest_size: u64 = 0,
   tolerance: Tolerance = least_tolerance,
   // How many more sites may be admitted just because they come first.
@@ -36,12 +35,12 @@ type Search<n> {
 }
 
 // Returns the smallest ball around the sites, whose positions have to be local to their Frame.
-pub fn search<n>(take sites: List<Site<n>>, seed: i128) -> Support<n> {
+pub fn search<S: Site<n>, n>(take sites: List<S>, seed: i128) -> Support<S, n> {
   require not sites.is_empty()
 
   claim every site in result.sites() { is_among(site, old sites) }
 
-  var state = Search<n>.new(sites, seed)
+  var state = Search<S, n>.new(sites, seed)
   while state.step() is not none {
     decreases (u64.max_value() - state.largest_size, full_tolerance - state.tolerance)
   }
@@ -49,12 +48,12 @@ pub fn search<n>(take sites: List<Site<n>>, seed: i128) -> Support<n> {
   state.support
 }
 
-spec fn Search.is_drawn_from<n>(self, sites: [Site<n>]) -> Bool {
+spec fn Search.is_drawn_from(self, sites: [S]) -> Bool {
   (every site in @sites { is_among(site, sites) })
     and every site in @support.sites() { is_among(site, sites) }
 }
 
-fn Search.new<n>(take sites: List<Site<n>>, seed: i128) -> Search<n> {
+fn Search.new(take sites: List<S>, seed: i128) -> Search<S, n> {
   require not sites.is_empty()
 
   claim result.is_drawn_from(old sites)
@@ -65,13 +64,13 @@ fn Search.new<n>(take sites: List<Site<n>>, seed: i128) -> Search<n> {
   var rng = random.new(seed)
   rng.shuffle(edit sites)
 
-  support = Support<n>.new(sites[0])
+  support = Support<S, n>.new(sites[0])
   Search { sites, support }
 }
 
 // Admits a site that's outside the ball, and returns how many others it looked at, which is the
 // measure of its work. It returns none when the search is over.
-fn Search.step<n>(edit self) -> Size? {
+fn Search.step(edit self) -> Size? {
   // It makes the ball larger than ever, or else the tolerance wider.
   claim if result is not none {
     @largest_size > old @largest_size
@@ -102,7 +101,7 @@ fn Search.step<n>(edit self) -> Size? {
   // In exact arithmetic every admission makes the ball larger. While that stalls, rounding may have
   // the search in a cycle, which a wider tolerance ends. Widening it at every step would cost a
   // long search its accuracy.
-  size = @support.squared_radius.bits()
+  size = @support.size.bits()
   if size > @largest_size {
     @largest_size = size
     @tolerance = least_tolerance
@@ -119,47 +118,44 @@ fn Search.step<n>(edit self) -> Size? {
   passed
 }
 
-spec fn holds_all<n>(sites: [Site<n>], support: Support<n>, tolerance: Tolerance) -> Bool {
+spec fn holds_all<S: Site<n>, n>(sites: [S], support: Support<S, n>, tolerance: Tolerance) -> Bool {
   every site in sites {
-    not (squared_distance(site.position, support.centre)
-      > widened(support.squared_radius, tolerance))
+    not (site.size_from(support.centre) > widened(support.size, tolerance))
   }
 }
 
-fn first_outside<n>(sites: [Site<n>], support: Support<n>, tolerance: Tolerance) -> Size? {
+fn first_outside<S: Site<n>, n>(sites: [S], support: Support<S, n>, tolerance: Tolerance) -> Size? {
   claim if result is some(at) { at < sites.size }
   claim if result is some(at) { support.excludes(sites[at]) }
   claim if result is none { holds_all(sites, support, tolerance) }
   claim if tolerance == full_tolerance { result is none }
 
-  limit = widened(support.squared_radius, tolerance)
+  limit = widened(support.size, tolerance)
 
   // The tests count a step's looks by its result, so the scan mustn't go further.
-  sites.find_where(site => squared_distance(site.position, support.centre) > limit)
+  sites.find_where(site => site.size_from(support.centre) > limit)
 }
 
 // Returns where the site that's farthest outside is. `first` is where the first one outside is.
-fn farthest_outside<n>(first: Size, sites: [Site<n>], support: Support<n>) -> Size {
+fn farthest_outside<S: Site<n>, n>(first: Size, sites: [S], support: Support<S, n>) -> Size {
   require first < sites.size
 
   claim result < sites.size
   claim if support.excludes(sites[first]) { support.excludes(sites[result]) }
 
-  var farthest = first, most = squared_distance(sites[first].position, support.centre)
+  var farthest = first, most = sites[first].size_from(support.centre)
   for at in first + 1..sites.size {
-    squared = squared_distance(sites[at].position, support.centre)
-    if squared > most { (farthest, most) = (at, squared) }
+    size = sites[at].size_from(support.centre)
+    if size > most { (farthest, most) = (at, size) }
   }
 
   farthest
 }
 
-fn widened(squared_radius: F64, tolerance: Tolerance) -> F64 {
-  claim if squared_radius >= 0.0 { result >= squared_radius }
-  claim if squared_radius.is_nan() { result.is_nan() }
-  claim if tolerance == full_tolerance and not (squared_radius < 0.0) {
-    not (result < F64.infinity())
-  }
+fn widened(size: F64, tolerance: Tolerance) -> F64 {
+  claim if size >= 0.0 { result >= size }
+  claim if size.is_nan() { result.is_nan() }
+  claim if tolerance == full_tolerance and not (size < 0.0) { not (result < F64.infinity()) }
 
   // However small the ball is so far, its centre is rounded at the size of the frame, which is 1.
   // So the share is added, as well as scaling the ball.
@@ -167,6 +163,6 @@ fn widened(squared_radius: F64, tolerance: Tolerance) -> F64 {
   prove if tolerance == full_tolerance { share == 1.0 }
   prove 0.0 <= share <= 1.0
   prove 0.0 <= 1.0 - share <= 1.0
-  prove if squared_radius >= 0.0 { squared_radius + share >= squared_radius }
-  (squared_radius + share) / (1.0 - share)
+  prove if size >= 0.0 { size + share >= size }
+  (size + share) / (1.0 - share)
 }

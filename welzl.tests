@@ -1,14 +1,18 @@
 import math { tau }
 import ./balls
+import ./point_site { PointSite }
 import ./tests/exact
 
-fn sites_at<n>(positions: [[F64; n]]) -> List<Site<n>> {
-  List.filled_by(positions.size, index => Site { index, position: positions[index] })
+type PointSearch<n> = Search<PointSite<n>, n>
+type PointSupport<n> = Support<PointSite<n>, n>
+
+fn sites_at<n>(positions: [[F64; n]]) -> List<PointSite<n>> {
+  List.filled_by(positions.size, index => PointSite { index, position: positions[index] })
 }
 
 // Runs a whole search, and returns how many times it looked at each site, on average.
 fn looks_per_site<n>(positions: [[F64; n]], seed: Int) -> F64 {
-  var state = Search<n>.new(sites_at(positions), seed)
+  var state = PointSearch<n>.new(sites_at(positions), seed)
   var looks = positions.size  // The last step looks at them all.
   while state.step() is some(passed) { looks += passed + 1 }
   F64(looks) / F64(positions.size)
@@ -43,7 +47,10 @@ fn shell<n>(count: Size, thickness: F64) -> List<[F64; n]> {
 // Returns the order that this seed's shuffle turns into the wanted one.
 fn arranged_against<n>(seed: Int, wanted: [[F64; n]]) -> List<[F64; n]> {
   var positions = copy wanted
-  for at, site in Search<n>.new(sites_at(wanted), seed).sites { positions[site.index] = wanted[at] }
+  for at, site in PointSearch<n>.new(sites_at(wanted), seed).sites {
+    positions[site.index] = wanted[at]
+  }
+
   positions
 }
 
@@ -78,7 +85,7 @@ test "the looks at each site don't grow even in an order that's built against th
 
 test "a step moves the site that it admits to the front, and keeps the others in order" {
   sites = sites_at<1>([[0.0], [0.0], [0.0], [1.0], [-1.0]])
-  var state = Search<1> { sites, support: Support<1>.new(sites[0]) }
+  var state = PointSearch<1> { sites, support: PointSupport<1>.new(sites[0]) }
   expect state.step() == 3 and state.sites.map(site => site.index) == [3, 0, 1, 2, 4]
   expect state.step() == 4 and state.sites.map(site => site.index) == [4, 3, 0, 1, 2]
   expect state.step() is none
@@ -86,7 +93,7 @@ test "a step moves the site that it admits to the front, and keeps the others in
 
 test "a search that has run long admits the farthest site, having looked at them all" {
   sites = sites_at<1>([[0.0], [0.25], [0.5], [-1.0], [0.75]])
-  var state = Search<1> { sites, support: Support<1>.new(sites[0]), patience: 1 }
+  var state = PointSearch<1> { sites, support: PointSupport<1>.new(sites[0]), patience: 1 }
   expect state.step() == 1 and state.sites.map(site => site.index) == [1, 0, 2, 3, 4]
   expect state.step() == 4 and state.sites.map(site => site.index) == [3, 1, 0, 2, 4]
   expect state.step() == 4 and state.sites.map(site => site.index) == [4, 3, 1, 0, 2]
@@ -97,9 +104,9 @@ test "a long search doesn't lose accuracy" {
   // Each site is admitted in turn, and the last is outside by just twice the tolerance.
   wanted = line(3000).map(position => [2.0 * position[0] - 1.0]) + [[1.0], [1.0 + 8e-15]]
   sites = sites_at(wanted)
-  var state = Search<1> { sites, support: Support<1>.new(sites[0]), patience: sites.size }
+  var state = PointSearch<1> { sites, support: PointSupport<1>.new(sites[0]), patience: sites.size }
   while state.step() is not none {}
-  expect state.support.squared_radius.sqrt().is_near(1.0 + 4e-15, 1e-15)
+  expect state.support.size.sqrt().is_near(1.0 + 4e-15, 1e-15)
 }
 
 // One corner of a triangle creeps away from the opposite side, so that each position is outside the
@@ -138,7 +145,12 @@ test "the tolerance ends a cycle that rounding causes" {
   ])
 
   // No input is known to cycle at the least tolerance, but these near twins do at none.
-  var state = Search<2> { sites, support: Support<2>.new(sites[0]), patience: each(0, 2000) }
+  var state = PointSearch<2> {
+    sites,
+    support: PointSupport<2>.new(sites[0]),
+    patience: each(0, 2000),
+  }
+
   for _ in 0..1000 {
     state.tolerance = 0
     expect state.step() is not none
@@ -153,18 +165,18 @@ test "the tolerance ends a cycle that rounding causes" {
 
 test "a stall widens the tolerance slowly, and growth takes that back" {
   sites = sites_at(line(1000))
-  var state = Search<1> { sites, support: Support<1>.new(sites[0]) }
+  var state = PointSearch<1> { sites, support: PointSupport<1>.new(sites[0]) }
   state.largest_size = u64.max_value()  // No ball is larger, so every step stalls.
   while state.step() is not none {}
   expect least_tolerance < state.tolerance and F64(state.tolerance) * tolerance_unit <= 2e-14
 
   state.largest_size = 0
-  state.sites.push(Site { index: 1000, position: [1.5] })
+  state.sites.push(PointSite { index: 1000, position: [1.5] })
   expect state.step() == 1000 and state.tolerance == least_tolerance
 }
 
 test "a tiny ball's tolerance goes by the size of the frame" {
   sites = sites_at<1>([[1.0], [1.0 + F64.epsilon()]])
-  var state = Search<1> { sites, support: Support<1>.new(sites[0]) }
+  var state = PointSearch<1> { sites, support: PointSupport<1>.new(sites[0]) }
   expect state.step() is none
 }
