@@ -1,4 +1,4 @@
-// Projects a position onto the flat (the point, line, plane and so on) through some corners.
+// Geometry in the flat (the point, line, plane and so on) through some corners.
 
 import ./vector { add_scaled, dot, subtract }
 
@@ -10,6 +10,13 @@ pub data Projection<n> {
   normal: [F64; n],
 }
 
+pub data Gradient<n> {
+  // It lies in the flat, and its dot product with a move along the flat is the gain in height.
+  direction: [F64; n],
+  // It's the sum of the corners with these weights, which add up to 0.
+  weights: [F64; n + 1],
+}
+
 // An offset, split into multiples of some perpendicular axes and a rest that's perpendicular to all
 // of them.
 type Split<n> { multiples: [F64; n], rest: [F64; n] }
@@ -18,27 +25,57 @@ type Split<n> { multiples: [F64; n], rest: [F64; n] }
 pub fn project<n>(position: [F64; n], corners: [[F64; n]]) -> Projection<n> {
   require 1 <= corners.size <= n + 1
 
-  // This is Gram-Schmidt on the edges from the first corner. Each edge's rest is the next axis.
-  origin = corners[0]
-  edge_count = corners.size - 1
-  var edges = [Split<n> { multiples: [0.0; n], rest: [0.0; n] }; n]
-  for i in 0..edge_count {
-    edges[i] = split(subtract(corners[i + 1], origin), edges[..i])
+  edges = edges_of(corners)
+  offset = split(subtract(position, corners[0]), edges[..corners.size - 1])
+  weights = to_weights(1.0, offset.multiples, edges[..corners.size - 1])
+  Projection { weights, normal: offset.rest }
+}
+
+// Returns the gradient of a height that changes steadily over the flat, given its value at each
+// corner. No corner may lie in the flat through the ones before it.
+pub fn gradient<n>(corners: [[F64; n]], heights: [F64]) -> Gradient<n> {
+  require 1 <= corners.size <= n + 1 and heights.size == corners.size
+
+  // Each axis is perpendicular to the edges before it, so it can make up its own edge's rise
+  // without spoiling theirs.
+  edges = edges_of(corners)
+  var direction = [0.0; n], multiples = [0.0; n]
+  for i in 0..corners.size - 1 {
+    missing = heights[i + 1] - heights[0] - dot(direction, subtract(corners[i + 1], corners[0]))
+    multiples[i] = missing / dot(edges[i].rest, edges[i].rest)
+    direction = add_scaled(direction, multiples[i], edges[i].rest)
   }
 
-  var offset = split(subtract(position, origin), edges[..edge_count])
+  Gradient { direction, weights: to_weights(0.0, multiples, edges[..corners.size - 1]) }
+}
 
-  // Back substitution turns multiples of the axes into multiples of the edges.
-  var weights = [0.0; n + 1]
-  weights[0] = 1.0
-  for i in reverse 0..edge_count {
-    weight = offset.multiples[i]
-    offset.multiples = add_scaled(offset.multiples, -weight, edges[i].multiples)
+// This is Gram-Schmidt on the edges from the first corner. Each edge's rest is the next axis.
+fn edges_of<n>(corners: [[F64; n]]) -> [Split<n>; n] {
+  require 1 <= corners.size <= n + 1
+
+  var edges = [Split<n> { multiples: [0.0; n], rest: [0.0; n] }; n]
+  for i in 0..corners.size - 1 {
+    edges[i] = split(subtract(corners[i + 1], corners[0]), edges[..i])
+  }
+
+  edges
+}
+
+// Back substitution turns multiples of the axes into multiples of the edges, which are the weights
+// of the corners that they lead to. The first corner has what's left of the total.
+fn to_weights<n>(total: F64, multiples: [F64; n], edges: [Split<n>]) -> [F64; n + 1] {
+  require edges.size <= n
+
+  var weights = [0.0; n + 1], left = copy multiples
+  weights[0] = total
+  for i in reverse 0..edges.size {
+    weight = left[i]
+    left = add_scaled(left, -weight, edges[i].multiples)
     weights[i + 1] = weight
     weights[0] -= weight
   }
 
-  Projection { weights, normal: offset.rest }
+  weights
 }
 
 fn split<n>(offset: [F64; n], edges: [Split<n>]) -> Split<n> {

@@ -19,3 +19,13 @@ test "a very short normal is still perpendicular" {
   expect dot(normal, normal) > 0.0
   expect dot(normal, edge).abs() <= 1e-15 * dot(normal, normal).sqrt()
 }
+
+test "a single corner has no gradient" {
+  expect gradient<2>([[1.0, 2.0]], [7.0]) == Gradient<2> { direction: [0.0; 2], weights: [0.0; 3] }
+}
+
+test "a gradient climbs to each corner's height, and stays in the flat" {
+  // The height is 1 + 2x + 3y.
+  expect gradient<3>([[0.0, 0.0, 5.0], [4.0, 0.0, 5.0], [2.0, 4.0, 5.0]], [1.0, 9.0, 17.0])
+    == Gradient<3> { direction: [2.0, 3.0, 0.0], weights: [-0.875, 0.125, 0.75, 0.0] }
+}
