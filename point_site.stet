@@ -35,7 +35,7 @@ pub PointSite<n> is Site<n> {
       excess =
         squared_distance(@position, centre) - squared_distance(members[0].site.position, centre)
       needed = weight_to_close(excess, projection.normal)
-      (leaver, available) = first_to_run_out(members, projection)
+      (leaver, available) = first_to_run_out(members, projection.weights)
 
       // A lone member keeps half the weight, and n + 1 members leave no direction to move in.
       reaches_surface = members.size == 1 or (members.size <= n and needed <= available)
@@ -43,7 +43,7 @@ pub PointSite<n> is Site<n> {
 
       weight += step
       centre = add_scaled(centre, step, projection.normal)
-      give_up_weight(edit members, step, projection)
+      give_up_weight(edit members, step, projection.weights)
 
       if reaches_surface { break }
       members.remove(leaver)

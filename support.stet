@@ -5,7 +5,6 @@
 // by passing weight from one site to another. So it never solves for a sphere through sites that
 // are nearly in one flat, which is where rounding would throw the centre far away.
 
-import ./flat
 import ./vector { dot }
 
 // Something to enclose, in n dimensions.
@@ -96,28 +95,28 @@ pub fn weight_to_close<n>(excess: F64, normal: [F64; n]) -> F64 {
   max(excess, 0.0) / (2.0 * dot(normal, normal))
 }
 
-pub fn give_up_weight<S, n>(edit members: [Member<S>], step: F64, projection: flat.Projection<n>) {
-  require members.size <= n + 1
+pub fn give_up_weight<S>(edit members: [Member<S>], step: F64, rates: [F64]) {
+  require members.size <= rates.size
 
   claim every i, member in members { identical(member.site, (old members)[i].site) }
   claim every member in members { not (member.weight < 0.0) }
 
   for i, edit member in members {
     // Rounding can take a weight that has run out just below 0.
-    member.weight = max(member.weight - step * projection.weights[i], 0.0)
+    member.weight = max(member.weight - step * rates[i], 0.0)
   }
 }
 
-// Returns the member whose weight reaches 0 first, and how much the site has gained by then.
-pub fn first_to_run_out<S, n>(members: [Member<S>], projection: flat.Projection<n>) -> (Size, F64) {
-  require 1 <= members.size <= n + 1
+// Returns the member whose weight reaches 0 first, and how large a step that takes.
+pub fn first_to_run_out<S>(members: [Member<S>], rates: [F64]) -> (Size, F64) {
+  require 1 <= members.size <= rates.size
 
   claim result.0 < members.size
   claim if (every member in members { not (member.weight < 0.0) }) { not (result.1 < 0.0) }
 
   var first: Size = 0, least = F64.infinity()
   for i, member in members {
-    rate = projection.weights[i]
+    rate = rates[i]
     if rate > 0.0 and member.weight / rate < least { (first, least) = (i, member.weight / rate) }
   }
 
