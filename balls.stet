@@ -1,19 +1,21 @@
-// Finds the smallest circle, sphere or higher-dimensional ball around a set of points.
+// Finds the smallest circle, sphere or higher-dimensional ball around a set of points or balls.
 
 pub module
 
+import ./ball_site { BallSite }
 import ./frame { Frame }
 import ./point_site { PointSite }
+import ./support { Site }
 import ./vector
 import ./welzl
 
 // A ball in n dimensions, so a Ball<2> is a disc.
 pub data Ball<n> { centre: [F64; n], radius: F64 }
 
-// The smallest ball around some points, and the few of them that fix it.
+// The smallest ball around some points or balls, and the few of them that fix it.
 pub data Enclosure<Point, n> {
   ball: Ball<n>,
-  // From 1 to n + 1 of the points, in the order that they were given. They lie on the ball's
+  // From 1 to n + 1 of the items, in the order that they were given. They touch the ball's
   // surface, and the smallest ball around just them is the same ball, up to rounding.
   boundary: List<Point>,
   // Where each of those is in the input.
@@ -35,6 +37,24 @@ Refusal is Shown {
   }
 }
 
+// This isn't part of Refusal, since a new case there would break every `match` on one.
+pub type BallRefusal =
+  | no_balls
+  | not_finite(Size)       // The first item that's at fault has a NaN or an infinity.
+  | negative_radius(Size)  // The first item that's at fault is finite, but its radius is below 0.
+  | radius_overflows       // This takes numbers near the largest F64.
+
+BallRefusal is Shown {
+  fn text(self) -> Text {
+    match self {
+      :no_balls => "there are no balls to enclose"
+      :not_finite(index) => "ball {index} has a centre or a radius that isn't finite"
+      :negative_radius(index) => "ball {index} has a negative radius"
+      :radius_overflows => "the enclosing ball's radius is too large for an F64"
+    }
+  }
+}
+
 // Whether a position is inside the ball or on its surface. There's no tolerance, and a position
 // with a NaN is in no ball.
 pub fn Ball.contains<n>(self, position: [F64; n]) -> Bool {
@@ -50,9 +70,8 @@ pub fn Ball.holds<n>(self, other: Ball<n>) -> Bool {
   @is_valid() and other.is_valid() and vector.reach(@centre, other.centre, other.radius) <= @radius
 }
 
-fn Ball.is_valid<n>(self) -> Bool {
-  is_finite(@centre) and @radius.is_finite() and @radius >= 0.0
-}
+fn Ball.is_valid<n>(self) -> Bool { @has_finite_numbers() and @radius >= 0.0 }
+fn Ball.has_finite_numbers<n>(self) -> Bool { is_finite(@centre) and @radius.is_finite() }
 
 // Returns the smallest ball around the points, which `contains` every one of them. `coordinates` is
 // called once for each point, and the size of its array is the dimension.
@@ -127,9 +146,54 @@ pub fn enclose<Point: Copy, n>(
     fail :not_finite(index)
   }
 
-  (centre, boundary_indexes) = locate(positions, seed)
+  (centre, boundary_indexes) = locate<PointSite<n>, n>(positions, 0.0, seed, (frame, index) => {
+    PointSite { index, position: frame.to_local(positions[index]) }
+  })
+
   ball = ball_at(centre, positions)
   Enclosure { ball, boundary: boundary_indexes.map(index => points[index]), boundary_indexes }
+}
+
+// Returns the smallest ball around some balls, which `holds` every one of them. `ball_of` is called
+// once for each item, and the seed is as for `enclose`.
+//
+//     found = balls.enclose_balls(children, 42, child => child.bounds)
+//
+// If an item holds all the others, the first such item is the answer, exactly.
+pub fn enclose_balls<Item: Copy, n>(
+  items: [Item],
+  seed: i128,
+  ball_of: fn(Item) -> Ball<n>,
+) -> Enclosure<Item, n> fails BallRefusal {
+  require n >= 1
+
+  balls = items.map(item => ball_of(item))
+  if balls.is_empty() { fail :no_balls }
+  if balls.find_where(ball => not ball.is_valid()) is some(index) {
+    if not balls[index].has_finite_numbers() { fail :not_finite(index) }
+    fail :negative_radius(index)
+  }
+
+  (ball, boundary_indexes) = smallest_around(balls, seed)
+  Enclosure { ball, boundary: boundary_indexes.map(index => items[index]), boundary_indexes }
+}
+
+// Returns the smallest ball, and the indexes of the balls that fix it.
+fn smallest_around<n>(balls: [Ball<n>], seed: i128) -> (Ball<n>, List<Size>) fails BallRefusal {
+  require not balls.is_empty()
+
+  // A ball only holds smaller ones and copies of itself, so this is the only one to try.
+  at = balls.find_max_by(ball => ball.radius) else never
+  largest = Ball { ..balls[at], radius: balls[at].radius.abs() }  // It may be minus zero.
+  if balls.all(ball => largest.holds(ball)) { return (largest, [at]) }
+
+  positions = balls.map(ball => ball.centre)
+  (centre, indexes) = locate<BallSite<n>, n>(positions, largest.radius, seed, (frame, index) => {
+    radius = frame.length_to_local(balls[index].radius)
+    BallSite { index, position: frame.to_local(positions[index]), radius }
+  })
+
+  (holder_at(centre, balls), indexes)
 }
 
 spec fn is_rising(indexes: [Size]) -> Bool {
@@ -143,8 +207,14 @@ spec fn is_between<n>(centre: [F64; n], positions: [[F64; n]]) -> Bool {
   }
 }
 
-// Returns the smallest ball's centre, and the indexes of the positions that fix it.
-fn locate<n>(positions: [[F64; n]], seed: i128) -> ([F64; n], List<Size>) {
+// Returns the smallest ball's centre, and the indexes of the items that fix it. `site_of` gives the
+// site for an index.
+fn locate<S: Site<n>, n>(
+  positions: [[F64; n]],
+  largest_radius: F64,
+  seed: i128,
+  site_of: fn(Frame<n>, Size) -> S,
+) -> ([F64; n], List<Size>) {
   require not positions.is_empty()
   proved require every position in positions { is_finite(position) }
 
@@ -152,15 +222,13 @@ fn locate<n>(positions: [[F64; n]], seed: i128) -> ([F64; n], List<Size>) {
   claim every index in result.1 { index < positions.size }
   claim is_between(result.0, positions)
 
-  frame = Frame<n>.around(positions)
-  sites = List.filled_by(positions.size, index => {
-    PointSite { index, position: frame.to_local(positions[index]) }
-  })
+  frame = Frame<n>.around(positions, largest_radius)
+  sites = List.filled_by(positions.size, index => site_of(frame, index))
 
   // So different members have different indexes, and each is in range.
-  prove every i, site in sites { site.index == i }
+  prove every i, site in sites { site.origin() == i }
 
-  support = welzl.search<PointSite<n>, n>(sites, seed)
+  support = welzl.search<S, n>(sites, seed)
   centre = frame.mean_from_local(support.centre)
   if not is_finite(support.centre) or not is_finite(centre) { centre_was_lost() }
 
@@ -201,6 +269,18 @@ fn ball_at<n>(centre: [F64; n], positions: [[F64; n]]) -> Ball<n> fails Refusal 
     distance = vector.distance(centre, position)
     if not distance.is_finite() { fail :radius_overflows }
     if distance > radius { radius = distance }
+  }
+
+  Ball { centre, radius }
+}
+
+// The final pass for balls, which measures the radius just as `holds` does.
+fn holder_at<n>(centre: [F64; n], balls: [Ball<n>]) -> Ball<n> fails BallRefusal {
+  var radius = 0.0
+  for ball in balls {
+    reach = vector.reach(centre, ball.centre, ball.radius)
+    if not reach.is_finite() { fail :radius_overflows }
+    if reach > radius { radius = reach }
   }
 
   Ball { centre, radius }

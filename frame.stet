@@ -14,8 +14,8 @@ pub spec fn Frame.is_spanned_by<n>(self, positions: [[F64; n]]) -> Bool {
   is_drawn_from(@low, positions) and is_drawn_from(@high, positions)
 }
 
-// The positions have to be finite.
-pub fn Frame.around<n>(positions: [[F64; n]]) -> Frame<n> {
+// The positions have to be finite. A length of `least_reach` also gets a local size of at most 2.
+pub fn Frame.around<n>(positions: [[F64; n]], least_reach: F64 = 0.0) -> Frame<n> {
   require not positions.is_empty()
 
   claim result.is_spanned_by(positions)
@@ -28,7 +28,7 @@ pub fn Frame.around<n>(positions: [[F64; n]]) -> Frame<n> {
     }
   }
 
-  var origin = [0.0; n], reach = 0.0
+  var origin = [0.0; n], reach = least_reach
   for axis in 0..n {
     origin[axis] = low[axis] / 2.0 + high[axis] / 2.0  // Their sum could overflow.
     reach = max(reach, max(high[axis] - origin[axis], origin[axis] - low[axis]))
@@ -45,6 +45,8 @@ pub fn Frame.to_local<n>(self, position: [F64; n]) -> [F64; n] {
   for axis in 0..n { local[axis] = (position[axis] - @origin[axis]) / @unit }
   local
 }
+
+pub fn Frame.length_to_local<n>(self, length: F64) -> F64 { length / @unit }
 
 // Converts a mean of local positions back. A mean is inside their bounding box, so the clamp only
 // undoes rounding, which could otherwise carry a coordinate past the largest F64.
