@@ -6,7 +6,7 @@ import big { Integer }
 
 pub data ExactBall { centre: List<F64>, radius: F64 }
 
-type Vector = List<Integer>
+pub type Vector = List<Integer>
 
 // The centre is at origin + offset / divisor.
 type Sphere { origin: Vector, offset: Vector, divisor: Integer }
@@ -40,22 +40,9 @@ fn sphere_held_by(corners: [Vector]) -> Sphere? {
   edges = corners[1..].map(corner => minus(corner, origin))
 
   // The centre is origin + the sum of x[i] * edges[i] / 2, where each edge e has
-  // sum of x[i] * dot(e, edges[i]) == dot(e, e). Bareiss's elimination leaves x[i] * determinant at
-  // the end of row i.
+  // sum of x[i] * dot(e, edges[i]) == dot(e, e).
   var rows = edges.map(edge => edges.map(other => dot(edge, other)) + [dot(edge, edge)])
-  var determinant = Integer.from_int(1)
-  for k in 0..edges.size {
-    pivot_row = rows[k]
-    pivot = pivot_row[k]
-    if pivot.is_zero() { return none }
-    for i in 0..edges.size {
-      if i == k { continue }
-      rows[i] = minus(times(rows[i], pivot), times(pivot_row, rows[i][k]))
-        .map(x => x.div_rem_floor(determinant)?.quotient else panic("no pivot is 0"))
-    }
-
-    determinant = pivot
-  }
+  determinant = try solve(edit rows)
 
   divisor = determinant.mul_int(2)
   var offset = origin.map(_ => Integer.from_int(0)), origin_weight = divisor
@@ -67,6 +54,26 @@ fn sphere_held_by(corners: [Vector]) -> Sphere? {
   }
 
   if origin_weight.negative { none } else { Sphere { origin, offset, divisor } }
+}
+
+// Bareiss's elimination, for a matrix of dot products that's followed by right-hand sides. It
+// returns the determinant, unless that's 0, and leaves x[i] * determinant in their place in row i.
+pub fn solve(edit rows: List<Vector>) -> Integer? {
+  var determinant = Integer.from_int(1)
+  for k in 0..rows.size {
+    pivot_row = rows[k]
+    pivot = pivot_row[k]
+    if pivot.is_zero() { return none }
+    for i in 0..rows.size {
+      if i == k { continue }
+      rows[i] = minus(times(rows[i], pivot), times(pivot_row, rows[i][k]))
+        .map(x => x.div_rem_floor(determinant)?.quotient else panic("no pivot is 0"))
+    }
+
+    determinant = pivot
+  }
+
+  determinant
 }
 
 fn Sphere.holds(self, point: Vector) -> Bool {
@@ -83,16 +90,16 @@ fn Sphere.rounded(self, places: Int) -> ExactBall {
   }
 }
 
-fn whole(x: F64, places: Int) -> Integer {
+pub fn whole(x: F64, places: Int) -> Integer {
   (fraction, exponent) = x.frexp()
   Integer.from_int(Int(fraction.ldexp(53))).shl(exponent - 53 + places)
 }
 
-fn ratio(a: Integer, b: Integer) -> F64 { a.divide_to_float(b) else F64.infinity() }
-fn minus(a: Vector, b: Vector) -> Vector { List.filled_by(a.size, i => a[i].sub(b[i])) }
-fn times(a: Vector, factor: Integer) -> Vector { a.map(x => x.mul(factor)) }
+pub fn ratio(a: Integer, b: Integer) -> F64 { a.divide_to_float(b) else F64.infinity() }
+pub fn minus(a: Vector, b: Vector) -> Vector { List.filled_by(a.size, i => a[i].sub(b[i])) }
+pub fn times(a: Vector, factor: Integer) -> Vector { a.map(x => x.mul(factor)) }
 
-fn dot(a: Vector, b: Vector) -> Integer {
+pub fn dot(a: Vector, b: Vector) -> Integer {
   var sum = Integer.from_int(0)
   for i, x in a { sum = sum.add(x.mul(b[i])) }
   sum

@@ -36,13 +36,13 @@ pub fn expect_near<n>(ball: Ball<n>, centre: [F64], radius: F64) {
   expect distance(ball.centre, centre) <= centre_tolerance * ball.radius + grain(ball)
 }
 
-fn radius_error<n>(ball: Ball<n>) -> F64 { radius_tolerance * ball.radius + grain(ball) }
+pub fn radius_error<n>(ball: Ball<n>) -> F64 { radius_tolerance * ball.radius + grain(ball) }
 
 // The centre has to be rounded to F64s, which matters if the ball is small for where it is. This is
 // the gap between them there, for each axis.
 fn grain<n>(ball: Ball<n>) -> F64 { ball.centre.sum(x => max(x.abs() * F64.epsilon(), 5e-324)) }
 
-fn distance(a: [F64], b: [F64]) -> F64 {
+pub fn distance(a: [F64], b: [F64]) -> F64 {
   var length = 0.0
   for i, x in a { length = length.hypot(x - b[i]) }
   length
