@@ -27,9 +27,9 @@ fn draw<n>(edit rng: Rng, shape: Shape, rank: Int) -> [F64; n] {
 }
 
 // Any size from 1 down to less than rounding, with each number of digits as likely.
-fn small(edit rng: Rng) -> F64 { F64(10.0).pow(-17.0 * rng.float()) }
+pub fn small(edit rng: Rng) -> F64 { F64(10.0).pow(-17.0 * rng.float()) }
 
-fn awkward_points<n>(edit rng: Rng) -> List<[F64; n]> {
+pub fn awkward_points<n>(edit rng: Rng) -> List<[F64; n]> {
   shape = Shape.all[rng.below(Shape.all.size)]
   rank = rng.between(1, n)
   count = rng.between(1, if rng.chance(0.5) { 2 * n + 2 } else { 100 })
@@ -46,7 +46,6 @@ fn awkward_points<n>(edit rng: Rng) -> List<[F64; n]> {
   }
 
   if rng.chance(0.6) { tilt(edit rng, edit points) }
-  if rng.chance(0.3) { move_and_scale(edit rng, edit points) }
   points
 }
 
@@ -72,6 +71,7 @@ fn expect_rules<n>(seed: Int, rounds: Int) {
   var rng = random.new(seed)
   for _ in 0..rounds {
     var points = awkward_points<n>(edit rng)
+    if rng.chance(0.3) { move_and_scale(edit rng, edit points) }
     ball = checked_ball(points, rng.below(1 << 60))
 
     points.append(rng.sample(points, rng.between(0, points.size)))

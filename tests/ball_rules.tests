@@ -2,7 +2,7 @@
 
 import balls { Ball, enclose_balls }
 import ./exact_balls { smallest_around }
-import ./rules { distance, expect_near, radius_error }
+import ./rules { centre_error, distance }
 
 // Checks every rule that's about one call, and returns the ball.
 pub fn checked_holder<n>(items: [Ball<n>], seed: Int) -> Ball<n> {
@@ -30,6 +30,14 @@ pub fn checked_holder<n>(items: [Ball<n>], seed: Int) -> Ball<n> {
   expect enclose_balls(items + [ball], seed, item => item).ball == ball
   ball
 }
+
+pub fn expect_near<n>(ball: Ball<n>, centre: [F64], radius: F64) {
+  expect (ball.radius - radius).abs() <= radius_error(ball)
+  expect distance(ball.centre, centre) <= centre_error(ball)
+}
+
+// Rule 9 costs one of the tiniest floats, on top of what points are allowed.
+fn radius_error<n>(ball: Ball<n>) -> F64 { rules.radius_error(ball) + 5e-324 }
 
 fn clearance<n>(item: Ball<n>, ball: Ball<n>) -> F64 {
   ball.radius - item.radius - distance(item.centre, ball.centre)

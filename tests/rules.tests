@@ -33,10 +33,11 @@ pub fn checked_ball<n>(points: [[F64; n]], seed: Int) -> Ball<n> {
 
 pub fn expect_near<n>(ball: Ball<n>, centre: [F64], radius: F64) {
   expect (ball.radius - radius).abs() <= radius_error(ball)
-  expect distance(ball.centre, centre) <= centre_tolerance * ball.radius + grain(ball)
+  expect distance(ball.centre, centre) <= centre_error(ball)
 }
 
 pub fn radius_error<n>(ball: Ball<n>) -> F64 { radius_tolerance * ball.radius + grain(ball) }
+pub fn centre_error<n>(ball: Ball<n>) -> F64 { centre_tolerance * ball.radius + grain(ball) }
 
 // The centre has to be rounded to F64s, which matters if the ball is small for where it is. This is
 // the gap between them there, for each axis.
