@@ -105,15 +105,19 @@ fn grow<n>(start: F64, edit members: Balls<n>, edit centre: [F64; n]) {
   }
 }
 
-// Returns the least t at which offset + t * drift has a length of gap + t. If there's none, some
-// member's weight runs out before the t that it returns.
+// Returns the least t at which offset + t * drift has a length of gap + t, or infinity if there's
+// none. Some member's weight then runs out first.
 fn growth_to_close<n>(offset: [F64; n], gap: F64, drift: [F64; n]) -> F64 {
   excess = dot(offset, offset) - gap * gap
   if excess <= 0.0 { return 0.0 }
 
-  // After t, the excess is excess - 2 * fall * t + bend * t^2. This form of its root doesn't
-  // cancel.
+  // After t, the excess is excess - 2 * fall * t + bend * t^2.
   fall = gap - dot(offset, drift)
   bend = dot(drift, drift) - 1.0
-  excess / max(fall + max(fall * fall - excess * bend, 0.0).sqrt(), 0.0)
+  discriminant = fall * fall - excess * bend
+  if discriminant < 0.0 { return F64.infinity() }
+
+  // This form of the root doesn't cancel.
+  divisor = fall + discriminant.sqrt()
+  if divisor > 0.0 { excess / divisor } else { F64.infinity() }
 }

@@ -61,3 +61,15 @@ test "a point that only just sticks out of a disc moves it by half as much" {
     [0, 1],
   )
 }
+
+// The disc is almost the whole ball, and almost in line with the points. No ball touches all three,
+// but one nearly does, just where a point's weight runs out.
+test "a member leaves if no ball touches them all" {
+  for turn in 0..200 {
+    (x, y) = (F64(turn).cos(), F64(turn).sin())
+    (along, aside) = (5e-12, 2e-6)
+    disc = ([along * x - aside * y, along * y + aside * x], 1.0 - 1e-12)
+    support = support_of([([x, y], 0.0), ([-x, -y], 0.0), disc])
+    expect support.size.is_near(1.0 + 3e-12, 1e-14) and support.indexes() == [1, 2]
+  }
+}
