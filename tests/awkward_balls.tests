@@ -91,3 +91,11 @@ test "balls among the tiniest floats keep the rules" (seed: Int) {
     seed,
   )
 }
+
+// F64s are four of the tiniest apart here.
+test "balls whose centre is rounded twice keep the rules" (seed: Int) {
+  for steps in 0..64 {
+    right = Ball<1> { centre: [9.411472972569316e-308], radius: F64(steps) * 5e-324 }
+    _ = checked_holder([Ball<1> { centre: [9.411472972567358e-308], radius: 5e-324 }, right], seed)
+  }
+}
