@@ -64,7 +64,9 @@ fn Search.new(take sites: List<S>, seed: i128) -> Search<S, n> {
   var rng = random.new(seed)
   rng.shuffle(edit sites)
 
-  support = Support<S, n>.new(sites[0])
+  // A site that's larger than the ball so far would start it again, so it starts with the largest.
+  largest = sites.find_max_by(site => site.alone().1) else never
+  support = Support<S, n>.new(sites[largest])
   Search { sites, support }
 }
 

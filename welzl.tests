@@ -1,7 +1,11 @@
 import math { tau }
-import ./balls
+import ./ball_site { BallSite }
+import ./balls { Ball }
 import ./point_site { PointSite }
+import ./tests/awkward { small }
+import ./tests/awkward_balls { awkward_balls }
 import ./tests/exact
+import ./tests/exact_balls
 
 type PointSearch<n> = Search<PointSite<n>, n>
 type PointSupport<n> = Support<PointSite<n>, n>
@@ -12,10 +16,14 @@ fn sites_at<n>(positions: [[F64; n]]) -> List<PointSite<n>> {
 
 // Runs a whole search, and returns how many times it looked at each site, on average.
 fn looks_per_site<n>(positions: [[F64; n]], seed: Int) -> F64 {
-  var state = PointSearch<n>.new(sites_at(positions), seed)
-  var looks = positions.size  // The last step looks at them all.
+  looks_to_finish(PointSearch<n>.new(sites_at(positions), seed))
+}
+
+fn looks_to_finish<S: Site<n>, n>(take start: Search<S, n>) -> F64 {
+  var state = take start
+  var looks = state.sites.size  // The last step looks at them all.
   while state.step() is some(passed) { looks += passed + 1 }
-  F64(looks) / F64(positions.size)
+  F64(looks) / F64(state.sites.size)
 }
 
 fn expected_looks<n>(positions: [[F64; n]]) -> F64 {
@@ -45,13 +53,13 @@ fn shell<n>(count: Size, thickness: F64) -> List<[F64; n]> {
 }
 
 // Returns the order that this seed's shuffle turns into the wanted one.
-fn arranged_against<n>(seed: Int, wanted: [[F64; n]]) -> List<[F64; n]> {
-  var positions = copy wanted
-  for at, site in PointSearch<n>.new(sites_at(wanted), seed).sites {
-    positions[site.index] = wanted[at]
+fn arranged_against<Item: Plain>(seed: Int, wanted: [Item]) -> List<Item> {
+  var items = copy wanted
+  for at, site in PointSearch<1>.new(sites_at(line(wanted.size)), seed).sites {
+    items[site.index] = wanted[at]
   }
 
-  positions
+  items
 }
 
 // The limits are about a fifth above what's measured. Without the shuffle, the line takes 50 looks
@@ -179,4 +187,82 @@ test "a tiny ball's tolerance goes by the size of the frame" {
   sites = sites_at<1>([[1.0], [1.0 + F64.epsilon()]])
   var state = PointSearch<1> { sites, support: PointSupport<1>.new(sites[0]) }
   expect state.step() is none
+}
+
+fn ball_search<n>(items: [Ball<n>], seed: Int) -> Search<BallSite<n>, n> {
+  sites = List.filled_by(items.size, index => BallSite {
+    index,
+    position: items[index].centre,
+    radius: items[index].radius,
+  })
+
+  Search<BallSite<n>, n>.new(sites, seed)
+}
+
+fn expected_looks_at_balls<n>(items: [Ball<n>]) -> F64 {
+  List.filled_by(20, seed => looks_to_finish(ball_search(items, seed))).sum() / 20.0
+}
+
+// Each ball reaches as far from the origin as its position was, with a radius of up to `most`.
+fn balls_reaching<n>(positions: [[F64; n]], most: F64) -> List<Ball<n>> {
+  var rng = random.new(2)
+  positions.map(position => {
+    share = most * rng.float()
+    var centre = copy position
+    for edit x in centre { x *= 1.0 - share }
+    Ball { centre, radius: share * position.sum(x => x * x).sqrt() }
+  })
+}
+
+// The limits are about a fifth above what's measured.
+test "the looks at each ball don't grow with the number of balls" {
+  (count, most) = (each(100, 1000, 10_000), each(0.1, 1.0))
+  expect expected_looks_at_balls(balls_reaching(line(count), most)) <= 3.2
+  expect expected_looks_at_balls(balls_reaching(spiral(count), most)) <= 5.2
+  expect expected_looks_at_balls(balls_reaching(shell<3>(count, 0.1), most)) <= 8.0
+  expect expected_looks_at_balls(balls_reaching(shell<10>(count, 0.1), most)) <= 19.0
+}
+
+test "balls that tie don't keep replacing each other" {
+  expect expected_looks_at_balls(balls_reaching(shell<3>(each(1000, 10_000), 0.0), each(0.1, 1.0)))
+    <= 1.25
+}
+
+test "an order of balls that's slow for one seed is quick for the others, and linear for that one" {
+  count = each(5000, 20_000)
+  wanted = (List.filled(count, [0.0]) + line(count)).map(centre => Ball { centre, radius: 0.5 })
+  hostile = arranged_against(777, wanted)
+  expect 500.0 <= looks_to_finish(ball_search(hostile, 777)) <= 1100.0
+  expect expected_looks_at_balls(hostile) <= 3.5
+}
+
+test "a search starts with the largest ball" (seed: Int) {
+  items = List.filled_by(10, i => Ball { centre: [F64(i) / 10.0], radius: F64(i % 7) / 10.0 })
+  expect ball_search(items, seed).support.indexes() == [6]
+}
+
+// The balls that fix an awkward answer take turns to creep outwards, so each admission moves the
+// ball by little more than its rounding.
+fn expect_no_drift<n>(seed: Int) {
+  var rng = random.new(seed)
+  start = balls.enclose_balls(awkward_balls<n>(edit rng), seed, item => item)
+  creepers = rng.between(1, start.boundary.size)
+  step = 1e-15 / small(edit rng).sqrt()
+
+  var latest = copy start.boundary, wanted = copy start.boundary
+  for i in 0..1500 {
+    edit creeper = latest[i % creepers]
+    for axis, edit x in creeper.centre { x += step * (x - start.ball.centre[axis]) }
+    wanted.push(creeper)
+  }
+
+  found = balls.enclose_balls(arranged_against(seed, wanted), seed, item => item)
+  grain = found.ball.centre.sum(x => x.abs() * F64.epsilon() + 1.5e-323)
+  smallest = exact_balls.smallest_around(found.boundary).radius
+  expect found.ball.radius.is_near(smallest, 5e-13 * smallest + grain)
+}
+
+test "rounding doesn't add up, whatever order the balls come in" (seed: Int) {
+  expect_no_drift<2>(seed)
+  expect_no_drift<4>(seed)
 }
