@@ -50,7 +50,7 @@ pub fn gradient<n>(corners: [[F64; n]], heights: [F64]) -> Gradient<n> {
 }
 
 // This is Gram-Schmidt on the edges from the first corner. Each edge's rest is the next axis.
-fn edges_of<n>(corners: [[F64; n]]) -> [Split<n>; n] {
+inline fn edges_of<n>(corners: [[F64; n]]) -> [Split<n>; n] {
   require 1 <= corners.size <= n + 1
 
   var edges = [Split<n> { multiples: [0.0; n], rest: [0.0; n] }; n]
@@ -63,7 +63,7 @@ fn edges_of<n>(corners: [[F64; n]]) -> [Split<n>; n] {
 
 // Back substitution turns multiples of the axes into multiples of the edges, which are the weights
 // of the corners that they lead to. The first corner has what's left of the total.
-fn to_weights<n>(total: F64, multiples: [F64; n], edges: [Split<n>]) -> [F64; n + 1] {
+inline fn to_weights<n>(total: F64, multiples: [F64; n], edges: [Split<n>]) -> [F64; n + 1] {
   require edges.size <= n
 
   var weights = [0.0; n + 1], left = copy multiples
