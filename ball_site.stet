@@ -9,11 +9,13 @@
 // counts for far more, so everything is measured from it.
 
 import ./flat
-import ./support { Member, Members, Site, first_to_run_out, give_up_weight, weight_to_close }
+import ./support {
+  Member, Members, Site, are_sound, first_to_run_out, give_up_weight, has_site, weight_to_close,
+}
 import ./vector { add_scaled, dot, squared_distance, subtract }
 
 // A ball, and the index of the caller's item that it came from.
-pub data BallSite<n> { index: Size, position: [F64; n], radius: F64 }
+pub data BallSite<n> { index: Size, position: [F64; n], radius: F64 } where not (radius < 0.0)
 
 type Balls<n> = Members<BallSite<n>, n>
 
@@ -50,11 +52,22 @@ fn even_out<n>(
   edit members: Balls<n>,
   edit centre: [F64; n],
 ) -> Bool {
+  proved require are_sound(members) and not has_site(members, site)
+
+  claim are_sound(members)
+  claim every member in members {
+    identical(member.site, site) or has_site(old members, member.site)
+  }
+
   // The members start with no excess. Measuring theirs would only add rounding, which could swamp
   // that of a site with a tiny gap.
   gap = radius - site.radius
   var lead = squared_distance(site.position, centre) - gap * gap, weight = 0.0
   loop {
+    invariant not (weight < 0.0) and are_sound(members)
+    invariant every member in members { has_site(old members, member.site) }
+    invariant not has_site(members, site)
+
     projection = flat.project(site.position, members.map(member => member.site.position))
     needed = weight_to_close(lead, projection.normal)
     (leaver, available) = first_to_run_out(members, projection.weights)
@@ -81,8 +94,16 @@ fn even_out<n>(
 // Grows the radius from `start` until the members touch the surface. Their excesses have to be
 // even, and they stay so, because the centre moves towards the larger members.
 fn grow<n>(start: F64, edit members: Balls<n>, edit centre: [F64; n]) {
+  proved require are_sound(members)
+
+  claim are_sound(members)
+  claim every member in members { has_site(old members, member.site) }
+
   var radius = start
   loop {
+    invariant are_sound(members)
+    invariant every member in members { has_site(old members, member.site) }
+
     largest = members[0].site
     towards_smaller = flat.gradient(
       members.map(member => member.site.position),

@@ -67,8 +67,20 @@ pub fn Ball.contains<n>(self, position: [F64; n]) -> Bool {
 //
 // It's false if either ball has a number that isn't finite, or a negative radius.
 pub fn Ball.holds<n>(self, other: Ball<n>) -> Bool {
+  spec are_sound = is_sound(self) and is_sound(other)
+
+  claim if result { are_sound }
+  claim if are_sound and @centre == other.centre { result == (other.radius <= @radius) }
+  claim if are_sound and other.radius == 0.0 { result == @contains(other.centre) }
+
   @is_valid() and other.is_valid() and vector.reach(@centre, other.centre, other.radius) <= @radius
 }
+
+spec fn is_bounded<n>(ball: Ball<n>) -> Bool {
+  ball.radius.is_finite() and every x in ball.centre { x.is_finite() }
+}
+
+spec fn is_sound<n>(ball: Ball<n>) -> Bool { is_bounded(ball) and not (ball.radius < 0.0) }
 
 fn Ball.is_valid<n>(self) -> Bool { @has_finite_numbers() and @radius >= 0.0 }
 fn Ball.has_finite_numbers<n>(self) -> Bool { is_finite(@centre) and @radius.is_finite() }
@@ -167,6 +179,54 @@ pub fn enclose_balls<Item: Copy, n>(
 ) -> Enclosure<Item, n> fails BallRefusal {
   require n >= 1
 
+  claim terminates
+  claim never panics except [centre_was_lost]
+
+  claim if succeeds {
+    every item in items { result.ball.holds(ball_of(item)) }
+  }
+
+  // If the first of the largest items holds all the others, it's the answer and the whole boundary.
+  claim every at, item in items {
+    if is_first_holder(at, items.map(other => ball_of(other))) {
+      succeeds and result.ball == ball_of(item) and result.boundary_indexes == [at]
+    }
+  }
+
+  // The boundary is a few of the caller's own items, in their order, with none taken twice.
+  claim if succeeds { is_rising(result.boundary_indexes) }
+  claim if succeeds {
+    1 <= result.boundary.size <= n + 1 and result.boundary.size == result.boundary_indexes.size
+  }
+
+  claim if succeeds {
+    every i, index in result.boundary_indexes {
+      index < items.size and identical(result.boundary[i], items[index])
+    }
+  }
+
+  claim (fails :no_balls) == items.is_empty()
+  claim (fails :not_finite(_) or fails :negative_radius(_))
+    == any item in items { not is_sound(ball_of(item)) }
+
+  claim if fails :not_finite(first) {
+    first < items.size
+      and not is_bounded(ball_of(items[first]))
+      and every i in 0..first { is_sound(ball_of(items[i])) }
+  }
+
+  claim if fails :negative_radius(first) {
+    first < items.size
+      and is_bounded(ball_of(items[first]))
+      and ball_of(items[first]).radius < 0.0
+      and every i in 0..first { is_sound(ball_of(items[i])) }
+  }
+
+  // Only huge numbers can be refused for their radius.
+  claim if fails :radius_overflows {
+    any item in items { not is_moderate(ball_of(item)) }
+  }
+
   balls = items.map(item => ball_of(item))
   if balls.is_empty() { fail :no_balls }
   if balls.find_where(ball => not ball.is_valid()) is some(index) {
@@ -178,9 +238,38 @@ pub fn enclose_balls<Item: Copy, n>(
   Enclosure { ball, boundary: boundary_indexes.map(index => items[index]), boundary_indexes }
 }
 
+spec fn holds_every<n>(holder: Ball<n>, balls: [Ball<n>]) -> Bool {
+  every ball in balls { holder.holds(ball) }
+}
+
+spec fn is_first_holder<n>(at: Int, balls: [Ball<n>]) -> Bool {
+  0 <= at < balls.size and holds_every(balls[at], balls) and every i, ball in balls {
+    if i < at { ball.radius < balls[at].radius } else { ball.radius <= balls[at].radius }
+  }
+}
+
+spec fn is_moderate<n>(ball: Ball<n>) -> Bool {
+  vector.is_within(ball.centre, 1e25) and ball.radius <= 1e25
+}
+
 // Returns the smallest ball, and the indexes of the balls that fix it.
 fn smallest_around<n>(balls: [Ball<n>], seed: i128) -> (Ball<n>, List<Size>) fails BallRefusal {
   require not balls.is_empty()
+  proved require every ball in balls { is_sound(ball) }
+
+  claim if succeeds { holds_every(result.0, balls) }
+  claim if succeeds { 1 <= result.1.size <= n + 1 and is_rising(result.1) }
+  claim if succeeds {
+    every index in result.1 { index < balls.size }
+  }
+
+  claim if fails {
+    fails :radius_overflows and any ball in balls { not is_moderate(ball) }
+  }
+
+  claim every at, ball in balls {
+    if is_first_holder(at, balls) { succeeds and result.0 == ball and result.1 == [at] }
+  }
 
   // A ball only holds smaller ones and copies of itself, so this is the only one to try.
   at = balls.find_max_by(ball => ball.radius) else never
@@ -220,7 +309,7 @@ fn locate<S: Site<n>, n>(
 
   claim 1 <= result.1.size <= n + 1 and is_rising(result.1)
   claim every index in result.1 { index < positions.size }
-  claim is_between(result.0, positions)
+  claim is_finite(result.0) and is_between(result.0, positions)
 
   frame = Frame<n>.around(positions, largest_radius)
   sites = List.filled_by(positions.size, index => site_of(frame, index))
@@ -276,6 +365,14 @@ fn ball_at<n>(centre: [F64; n], positions: [[F64; n]]) -> Ball<n> fails Refusal 
 
 // The final pass for balls, which measures the radius just as `holds` does.
 fn holder_at<n>(centre: [F64; n], balls: [Ball<n>]) -> Ball<n> fails BallRefusal {
+  proved require is_finite(centre) and every ball in balls { is_sound(ball) }
+
+  claim if succeeds { holds_every(result, balls) }
+  claim if fails { fails :radius_overflows }
+  claim if vector.is_within(centre, 1e25) and (every ball in balls { is_moderate(ball) }) {
+    succeeds
+  }
+
   var radius = 0.0
   for ball in balls {
     reach = vector.reach(centre, ball.centre, ball.radius)

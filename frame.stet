@@ -46,7 +46,8 @@ pub fn Frame.to_local<n>(self, position: [F64; n]) -> [F64; n] {
   local
 }
 
-pub fn Frame.length_to_local<n>(self, length: F64) -> F64 { length / @unit }
+// The result has no sign, even for minus zero.
+pub fn Frame.length_to_local<n>(self, length: F64) -> F64 { (length / @unit).abs() }
 
 // Converts a mean of local positions back. A mean is inside their bounding box, so the clamp only
 // undoes rounding, which could otherwise carry a coordinate past the largest F64.

@@ -2,7 +2,7 @@
 
 import ./flat
 import ./support {
-  Member, Members, Site, are_different, first_to_run_out, give_up_weight, is_among, weight_to_close,
+  Member, Members, Site, are_sound, first_to_run_out, give_up_weight, has_site, weight_to_close,
 }
 import ./vector { add_scaled, squared_distance }
 
@@ -18,13 +18,12 @@ pub PointSite<n> is Site<n> {
   fn size_from(self, centre: [F64; n]) -> F64 { squared_distance(@position, centre) }
 
   fn join(self, edit members: Members<PointSite<n>, n>, edit centre: [F64; n]) {
+    claim has_site(members, self)
+
     var weight = 0.0
     loop {
-      invariant not (weight < 0.0) and every member in members { not (member.weight < 0.0) }
-      invariant are_different(members)
-      invariant every member in members {
-        is_among(member.site, (old members).map(before => before.site))
-      }
+      invariant not (weight < 0.0) and are_sound(members)
+      invariant every member in members { has_site(old members, member.site) }
 
       // No member was outside the ball, and the site was, so it won't be a member twice.
       invariant every member in members { not identical(member.site, self) }

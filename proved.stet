@@ -1,7 +1,8 @@
 // A generic function is proved for the types and closures that it's called with, so this file calls
-// `enclose` in each way that README.md names. The package's users can't import it.
+// `enclose` and `enclose_balls` in each way that README.md names. The package's users can't import
+// it.
 
-import ./balls { Enclosure, enclose }
+import ./balls { Ball, Enclosure, enclose, enclose_balls }
 
 pub fn in_1_dimension(points: [[F64; 1]], seed: i128) -> Enclosure<[F64; 1], 1> {
   enclose(points, seed, point => point)
@@ -53,4 +54,32 @@ pub fn vertices(points: [Vertex], seed: i128) -> Enclosure<Vertex, 3> {
 // The points are ids, and the function looks them up in a table that it has captured.
 pub fn looked_up(ids: [u16], rows: [[F64; 3]], seed: i128) -> Enclosure<u16, 3> {
   enclose(ids, seed, id => rows.get(id) else [0.0; 3])
+}
+
+pub fn balls_in_1_dimension(items: [Ball<1>], seed: i128) -> Enclosure<Ball<1>, 1> {
+  enclose_balls(items, seed, item => item)
+}
+
+pub fn balls_in_2_dimensions(items: [Ball<2>], seed: i128) -> Enclosure<Ball<2>, 2> {
+  enclose_balls(items, seed, item => item)
+}
+
+pub fn balls_in_3_dimensions(items: [Ball<3>], seed: i128) -> Enclosure<Ball<3>, 3> {
+  enclose_balls(items, seed, item => item)
+}
+
+pub fn balls_in_4_dimensions(items: [Ball<4>], seed: i128) -> Enclosure<Ball<4>, 4> {
+  enclose_balls(items, seed, item => item)
+}
+
+pub data Node { name: Text, bounds: Ball<3> }
+
+pub fn nodes(items: [Node], seed: i128) -> Enclosure<Node, 3> {
+  enclose_balls(items, seed, node => node.bounds)
+}
+
+pub data WideTown { name: Text, east: F64, north: F64, extent: F64 }
+
+pub fn wide_towns(items: [WideTown], seed: i128) -> Enclosure<WideTown, 2> {
+  enclose_balls(items, seed, town => Ball { centre: [town.east, town.north], radius: town.extent })
 }

@@ -24,6 +24,12 @@ pub trait Site<n>: Plain {
 
   // Does the geometry for `Support.admit`.
   join(self, edit members: Members<Self, n>, edit centre: [F64; n]) uses nothing
+    proved require are_sound(members)
+      and every member in members { not identical(member.site, self) }
+    claim are_sound(members)
+    claim every member in members {
+      identical(member.site, self) or has_site(old members, member.site)
+    }
 }
 
 pub data Member<S> { site: S, weight: F64 }
@@ -43,7 +49,15 @@ pub type Support<S: Site<n>, n> {
   // No site is a member twice.
   claim are_different(@members)
 
-pub spec fn are_different<S>(members: [Member<S>]) -> Bool {
+pub spec fn are_sound<S>(members: [Member<S>]) -> Bool {
+  are_different(members) and every member in members { not (member.weight < 0.0) }
+}
+
+pub spec fn has_site<S>(members: [Member<S>], site: S) -> Bool {
+  any member in members { identical(member.site, site) }
+}
+
+spec fn are_different<S>(members: [Member<S>]) -> Bool {
   every i in 0..members.size {
     every j in 0..i { not identical(members[i].site, members[j].site) }
   }
@@ -71,13 +85,13 @@ pub fn Support.new(site: S) -> Support<S, n> {
 }
 
 // Grows the ball into the smallest around its members and a site that's outside it. The site
-// becomes a member, and those that end up inside the ball stop being members.
+// becomes a member, and those that end up inside the ball stop being members. A site that's larger
+// than the whole ball replaces them all.
 //
 // The site has to be outside by more than rounding. That keeps it clear of the members' flat.
 pub fn Support.admit(edit self, site: S) {
   proved require @excludes(site)
 
-  claim is_among(site, @sites())
   claim every kept in @sites() { identical(kept, site) or is_among(kept, (old self).sites()) }
 
   site.join(edit @members, edit @centre)
@@ -132,6 +146,12 @@ pub fn Support.indexes(self) -> List<Size> {
 
   claim if @has_distinct_origins() {
     every i in 1..result.size { result[i - 1] < result[i] }
+  }
+
+  prove if @has_distinct_origins() {
+    every i in 0..@members.size {
+      every j in 0..i { @members[i].site.origin() != @members[j].site.origin() }
+    }
   }
 
   // The weights add up to 1, so the heaviest is never negligible.

@@ -26,11 +26,15 @@ pub fn subtract<n>(a: [F64; n], b: [F64; n]) -> [F64; n] { add_scaled(a, -1.0, b
 pub fn squared_distance<n>(a: [F64; n], b: [F64; n]) -> F64 {
   claim not (result < 0.0)
   claim if identical(a, b) { not (result > 0.0) }
+  claim if a == b and is_within(a, F64.max_value()) { result == 0.0 }
+  claim if is_within(a, 1e25) and is_within(b, 1e25) { result <= 5e50 * F64(n) }
 
   var sum = 0.0
   for axis in 0..n {
     invariant not (sum < 0.0)
     invariant if identical(a, b) { not (sum > 0.0) }
+    invariant if a == b and is_within(a, F64.max_value()) { sum == 0.0 }
+    invariant if is_within(a, 1e25) and is_within(b, 1e25) { sum <= 5e50 * F64(axis) }
 
     gap = a[axis] - b[axis]
     sum += gap * gap
@@ -43,6 +47,8 @@ pub fn squared_distance<n>(a: [F64; n], b: [F64; n]) -> F64 {
 pub fn distance<n>(a: [F64; n], b: [F64; n]) -> F64 {
   claim not (result < 0.0)
   claim if is_moderate(a) and is_moderate(b) { result.is_finite() }
+  claim if is_within(a, 1e25) and is_within(b, 1e25) { result <= 1e55 }
+  claim if a == b and is_within(a, F64.max_value()) { result == 0.0 }
 
   squared = squared_distance(a, b)
   if squared >= least_exact_square and squared.is_finite() { return squared.sqrt() }
@@ -51,6 +57,7 @@ pub fn distance<n>(a: [F64; n], b: [F64; n]) -> F64 {
   var widest = 0.0
   for axis in 0..n {
     invariant not (widest < 0.0)
+    invariant if a == b and is_within(a, F64.max_value()) { widest == 0.0 }
     invariant if is_moderate(a) and is_moderate(b) { 0.0 <= widest <= 3e50 }
     invariant every done in 0..axis { not ((a[done] - b[done]).abs() > widest) }
 
@@ -75,6 +82,10 @@ pub fn distance<n>(a: [F64; n], b: [F64; n]) -> F64 {
 // Returns a radius around `from` that takes in every position within `radius` of `centre`, when
 // both are measured by `distance`. It's the least such radius, up to rounding.
 pub fn reach<n>(from: [F64; n], centre: [F64; n], radius: F64) -> F64 {
+  claim if is_within(from, 1e25) and is_within(centre, 1e25) and 0.0 <= radius <= 1e25 {
+    result.is_finite()
+  }
+
   if from == centre { return radius }
   if radius == 0.0 { return distance(from, centre) }
 
@@ -88,4 +99,8 @@ pub fn reach<n>(from: [F64; n], centre: [F64; n], radius: F64) -> F64 {
 // The prover only follows rounding below 1e60.
 pub spec fn is_moderate<n>(position: [F64; n]) -> Bool {
   every x in position { x.abs() <= 1e50 }
+}
+
+pub spec fn is_within<n>(position: [F64; n], limit: F64) -> Bool {
+  every x in position { x.abs() <= limit }
 }
