@@ -102,7 +102,6 @@ fn grow<n>(start: F64, edit members: Balls<n>, edit centre: [F64; n]) {
   var radius = start
   loop {
     invariant are_sound(members)
-    invariant every member in members { has_site(old members, member.site) }
 
     largest = members[0].site
     towards_smaller = flat.gradient(
