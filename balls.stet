@@ -158,9 +158,12 @@ pub fn enclose<Point: Copy, n>(
     fail :not_finite(index)
   }
 
-  (centre, boundary_indexes) = locate<PointSite<n>, n>(positions, 0.0, seed, (frame, index) => {
-    PointSite { index, position: frame.to_local(positions[index]) }
-  })
+  (centre, boundary_indexes) = locate<PointSite<n>, n>(
+    positions,
+    0.0,
+    seed,
+    (index, position, _) => PointSite { index, position },
+  )
 
   ball = ball_at(centre, positions)
   Enclosure { ball, boundary: boundary_indexes.map(index => points[index]), boundary_indexes }
@@ -277,10 +280,14 @@ fn smallest_around<n>(balls: [Ball<n>], seed: i128) -> (Ball<n>, List<Size>) fai
   if balls.all(ball => largest.holds(ball)) { return (largest, [at]) }
 
   positions = balls.map(ball => ball.centre)
-  (centre, indexes) = locate<BallSite<n>, n>(positions, largest.radius, seed, (frame, index) => {
-    radius = frame.length_to_local(balls[index].radius)
-    BallSite { index, position: frame.to_local(positions[index]), radius }
-  })
+  (centre, indexes) = locate<BallSite<n>, n>(
+    positions,
+    largest.radius,
+    seed,
+    (index, position, frame) => {
+      BallSite { index, position, radius: frame.length_to_local(balls[index].radius) }
+    },
+  )
 
   (holder_at(centre, balls), indexes)
 }
@@ -297,12 +304,12 @@ spec fn is_between<n>(centre: [F64; n], positions: [[F64; n]]) -> Bool {
 }
 
 // Returns the smallest ball's centre, and the indexes of the items that fix it. `site_of` gives the
-// site for an index.
+// site for an index and its local position.
 fn locate<S: Site<n>, n>(
   positions: [[F64; n]],
   largest_radius: F64,
   seed: i128,
-  site_of: fn(Frame<n>, Size) -> S,
+  site_of: fn(Size, [F64; n], Frame<n>) -> S,
 ) -> ([F64; n], List<Size>) {
   require not positions.is_empty()
   proved require every position in positions { is_finite(position) }
@@ -312,7 +319,9 @@ fn locate<S: Site<n>, n>(
   claim is_finite(result.0) and is_between(result.0, positions)
 
   frame = Frame<n>.around(positions, largest_radius)
-  sites = List.filled_by(positions.size, index => site_of(frame, index))
+  sites = List.filled_by(positions.size, index => {
+    site_of(index, frame.to_local(positions[index]), frame)
+  })
 
   // So different members have different indexes, and each is in range.
   prove every i, site in sites { site.origin() == i }

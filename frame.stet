@@ -47,7 +47,11 @@ pub fn Frame.to_local<n>(self, position: [F64; n]) -> [F64; n] {
 }
 
 // The result has no sign, even for minus zero.
-pub fn Frame.length_to_local<n>(self, length: F64) -> F64 { (length / @unit).abs() }
+pub fn Frame.length_to_local<n>(self, length: F64) -> F64 {
+  claim not (result < 0.0)
+
+  (length / @unit).abs()
+}
 
 // Converts a mean of local positions back. A mean is inside their bounding box, so the clamp only
 // undoes rounding, which could otherwise carry a coordinate past the largest F64.
