@@ -1,5 +1,5 @@
 # balls
-Finds the smallest circle, sphere or higher-dimensional ball around a set of points, by Welzl's algorithm, and the few points that fix it. Repeated, collinear and coplanar points are fine.
+Finds the smallest circle, sphere or higher-dimensional ball around a set of points or balls, by Welzl's algorithm, and the few of them that fix it. Repeated, collinear and coplanar items are fine, and so are balls that overlap, nest or touch.
 
 Add it to a Stet project with `stet add PATH/TO/THIS/FOLDER geometry/balls`, and then:
 
@@ -23,6 +23,30 @@ fn main() {
 }
 ```
 
+To build a parent sphere around its children, and to tell when a child has left it:
+
+```stet
+import geometry/balls { Ball }
+
+data Part { name: Text, bounds: Ball<3> }
+
+fn main() {
+  parts = [
+    Part { name: "tail", bounds: Ball { centre: [0.0, 0.0, 0.0], radius: 1.0 } },
+    Part { name: "wing", bounds: Ball { centre: [5.0, 1.0, 0.0], radius: 2.0 } },
+    Part { name: "head", bounds: Ball { centre: [10.0, 0.0, 0.0], radius: 3.0 } },
+  ]
+
+  found = balls.enclose_balls(parts, 42, part => part.bounds)
+  parent = found.ball
+  Console.print(parent.radius.to_fixed(1))  // 7.0
+  Console.print(found.boundary.map(part => part.name).join(" "))  // tail head
+
+  raised_wing = Ball<3> { centre: [5.0, 6.0, 0.0], radius: 2.0 }
+  Console.print("{parent.holds(parts[1].bounds)} {parent.holds(raised_wing)}")  // true false
+}
+```
+
 demo/main.stet also bounds a 3D model. Run it with `stet run demo/main.stet`.
 
 ## Calls
@@ -36,10 +60,18 @@ demo/main.stet also bounds a 3D model. Run it with `stet run demo/main.stet`.
 
 It fails with `:no_points`, with `:not_finite(index)` if a point has a NaN or an infinity, or with `:radius_overflows` if the radius rounds past the largest F64, about 1.8e308.
 
+`enclose_balls(items, seed, ball_of)` takes a function that returns an item's `Ball`, and returns the same three things. A radius of 0 or minus zero is a point. `ball.holds` is true for every item, and the boundary items touch the surface from inside. If an item holds all the others, the first such item is exactly the answer, and is the whole boundary. So a parent that's refitted along with its unmoved children doesn't creep.
+
+It fails with a `BallRefusal`, which is `:no_balls`, `:not_finite(index)`, `:negative_radius(index)` or `:radius_overflows`. The index is of the first item with either fault, and one with both counts as not finite.
+
+`parent.holds(child)` says whether the distance between the centres, plus the child's radius, is at most the parent's. If it's true, the parent `contains` every position that the child does, with no tolerance. That takes a margin of (n + 16) × 1.1e-16 of the radius, and one of the tiniest F64s, so a child that only just fits may get a no. There's no margin if the centres are the same, when it compares the radii, or if the child's radius is 0, when it agrees with `contains`. It's false if either ball would be refused as an item.
+
 ## Accuracy and speed
-The radius is the smallest to within 1e-12 of its size. The centre is usually as close, but can be off by up to 1e-6 of the radius when extra points lie almost on the surface, since the last digits of the input then move it that far. On top of both comes rounding the centre to F64s, which shows if a tiny ball is far from the origin. The seed, the order and repeats change the ball only within those limits. If several sets of points fix the ball, as a square's two diagonals do, they may change which set you get.
+The radius is the smallest to within 1e-12 of its size. The centre is usually as close, but can be off by up to 1e-6 of the radius when extra points lie almost on the surface, since the last digits of the input then move it that far. On top of both comes rounding the centre to F64s, which shows if a tiny ball is far from the origin. The seed, the order and repeats change the ball only within those limits. If several sets of points fix the ball, as a square's two diagonals do, they may change which set you get. All of this goes for balls too, whose radius may be off by another 1e-323.
 
 The expected time is linear in the number of points, and grows with the dimension. On one core, ten points in 3D took about 1 µs, a million took 40 to 100 ms, and a million in 10 dimensions took up to 0.5 s. It works on two copies of the coordinates, and doesn't recurse. Someone who knows the seed can order the points so that the search goes through them all about a thousand times, which took 8 s for a million in 3D. So if others supply the points, use a seed that they can't guess. Only its low 64 bits count.
+
+Balls take up to about three times as long as points, and one more copy. A million in 3D took 160 ms, and in 10 dimensions 0.7 s.
 
 ## What's proved
 The proofs cover every input and seed for these kinds of point, which are listed in proved.stet:
@@ -47,8 +79,11 @@ The proofs cover every input and seed for these kinds of point, which are listed
 - a record with two F64 fields, as in the example above, and a vertex with three F32 fields
 - ids that the function looks up in a table of 3D positions
 
-Stet proves generic code for one type and function at a time, so that's where the proofs stop. Yours runs the same code, and only `enclose` itself sees the type. To have a rule proved for your own type, write it as a claim on your function that calls `enclose`.
+For `enclose_balls`, they cover balls in 1 to 4 dimensions, a record that holds a 3D ball, and a record with three F64 fields for a disc.
 
+Stet proves generic code for one type and function at a time, so that's where the proofs stop. Yours runs the same code, and only `enclose` or `enclose_balls` itself sees the type. To have a rule proved for your own type, write it as a claim on your function that makes the call.
+
+For points:
 - Every call ends, and it can't panic or run out of stack, apart from the one check below. That it ends soon is only tested.
 - `contains` is true for every point, and the radius is finite and is exactly the distance to the farthest one. Both measure with the package's own distance, whose accuracy is only tested.
 - The centre is inside the points' bounding box.
@@ -56,18 +91,28 @@ Stet proves generic code for one type and function at a time, so that's where th
 - `:no_points` is the answer exactly when the input is empty, and `:not_finite` exactly when some coordinate isn't finite. It names the first such point.
 - Finite points are never refused if no coordinate is larger than 1e50 in size. The prover can't follow rounding much further.
 
-## What's checked on every call
-The search's centre has to be finite, or `enclose` panics. No input is known to cause that, and the proofs about the ball and the boundary are of the calls that pass it.
+For balls:
+- Every call ends and can't panic, and the boundary is from 1 to n + 1 of your items with rising indexes, just as for points.
+- The answer `holds` every item. What that means for distances is only tested.
+- If the first of the largest items holds all the others, it's exactly the answer and the whole boundary. That no other item could be the first to hold them all is only tested.
+- `:no_balls` is the answer exactly when the input is empty, and an item is refused exactly when one isn't finite or has a negative radius. The refusal names the first, for the right reason.
+- Other input is never refused if no number is larger than 1e25 in size.
+- `holds` is false if either ball would be refused. Otherwise it compares the radii if the centres are the same, and agrees with `contains` if the second radius is 0.
 
-`stet add` reports that panic, and one unproved guard, which is the index that fetches a boundary point. The guard stays in the code because the compiler's quick search can't remove it, but the proofs above show that it never fails.
+## What's checked on every call
+The search's centre has to be finite, or the call panics. No input is known to cause that, and the proofs about the ball and the boundary are of the calls that pass it.
+
+`stet add` reports that panic, and three unproved guards, which are the indexes that fetch a boundary point, a boundary ball and a ball's radius. They stay in the code because the compiler's quick search can't remove them, but the proofs above show that they never fail.
 
 ## What's only tested
 - The ball is the smallest, within the limits above, whatever the seed, order and repeats.
-- The boundary lies on the surface and gives the same ball.
+- The boundary touches the surface and gives the same ball.
 - `contains` measures distance correctly, to within 2e-15 of its size, or the gap between the tiniest F64s.
-- Finite points beyond 1e50 get a ball unless its radius overflows.
-- The expected time is linear. The tests count how often the search looks at each point, from 100 points to 10,000, and on average that stays under 8 times in 3D and 19 in 10 dimensions. test/million.stet runs a million points against a time limit.
+- Finite points beyond 1e50, and balls beyond 1e25, get a ball unless its radius overflows.
+- `holds` is right to within 1e-14 of the radius, or a few of the tiniest F64s.
+- A hit on a child is a hit on any parent that holds it. The prover can't follow the triangle inequality through rounding, so tests/holds.tests tries the tightest parents and the farthest hits, at all sizes and in up to 40 dimensions.
+- The expected time is linear. The tests count how often the search looks at each item, from 100 items to 10,000, and on average that stays under 8 times in 3D and 19 in 10 dimensions. test/million.stet and test/million_balls.stet run a million against a time limit.
 - The seed decides the order, and an order that's slow for one seed is quick for others. Even for that seed, its time is linear.
-- A cycle that's caused by rounding ends within a few dozen steps. The proof that the search ends allows far more.
+- For points, a cycle that's caused by rounding ends within a few dozen steps. The proof that the search ends allows far more.
 
-tests/ checks the first four against a model in exact arithmetic, on degenerate and nearly degenerate points in up to 10 dimensions, at sizes from 1e-322 to the largest F64. welzl.tests and test/hostile_order.stet check the accuracy on up to 260,000 points that are ordered against the seed.
+tests/ checks the first five against models in exact arithmetic, on degenerate and nearly degenerate points and balls in up to 10 dimensions, at sizes from 1e-322 to the largest F64. welzl.tests and test/hostile_order.stet check the accuracy on up to 260,000 points, and 1,500 balls, that are ordered against the seed.

@@ -1,11 +1,14 @@
-// Sites a radio transmitter among some towns, and finds a bounding sphere for a game's model.
+// Sites a radio transmitter among some towns, and finds bounding spheres for a game's model and its
+// parts.
 
-import balls
+import balls { Ball }
 
 // Distances are in kilometres.
 data Town { name: Text, east: F64, north: F64 }
 
 data Vertex { x: F32, y: F32, z: F32 }
+
+data Part { name: Text, bounds: Ball<3> }
 
 fn site_transmitter() {
   towns = [
@@ -40,7 +43,22 @@ fn bound_model() {
   Console.print("The pyramid fits in a sphere of radius {sphere.radius.to_fixed(2)}.")
 }
 
+fn build_parent() {
+  parts = [
+    Part { name: "tail", bounds: Ball { centre: [0.0, 0.0, 0.0], radius: 1.0 } },
+    Part { name: "wing", bounds: Ball { centre: [5.0, 1.0, 0.0], radius: 2.0 } },
+    Part { name: "head", bounds: Ball { centre: [10.0, 0.0, 0.0], radius: 3.0 } },
+  ]
+
+  parent = balls.enclose_balls(parts, 42, part => part.bounds).ball
+  Console.print("The dragon fits in a sphere of radius {parent.radius.to_fixed(2)}.")
+
+  raised_wing = Ball<3> { centre: [5.0, 6.0, 0.0], radius: 2.0 }
+  if not parent.holds(raised_wing) { Console.print("Its raised wing needs a new one.") }
+}
+
 fn main() {
   site_transmitter()
   bound_model()
+  build_parent()
 }

@@ -1,6 +1,6 @@
 import system { FakeLog, FakeStdout }
 
-test "the demo sites its mast and bounds its pyramid" {
+test "the demo sites its mast and bounds its pyramid and its dragon" {
   var stdout = FakeStdout.new()
   code = with Console = edit stdout, Log = FakeLog.new() { main() }
   expect code == 0
@@ -9,5 +9,7 @@ test "the demo sites its mast and bounds its pyramid" {
     "It has to reach 10.0 km, for Brill, Colne, Ely.",
     "The lighthouse is out of range.",
     "The pyramid fits in a sphere of radius 1.50.",
+    "The dragon fits in a sphere of radius 7.00.",
+    "Its raised wing needs a new one.",
   ]
 }
