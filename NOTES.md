@@ -1,11 +1,10 @@
 # Notes
 
 ## Open questions about the spec
-- **What if the smallest ball around some balls has a radius within rounding of the largest F64?** `holds` has to leave a margin for rule 9, of about 2e-15 of the radius. If that margin takes the radius past the largest F64, no answer could hold every item, so it's refused as an overflow.
-- **What should `holds` say in thousands of dimensions?** Its margin grows with the dimension, as the rounding in `contains` does, and passes the ticket's 1e-12 at about 9,000. There rule 9 wins, and it may say no to a ball that's inside by a little more than that.
+- **What does rule 8 mean in single precision, if the ball that holds all the others isn't made of F32s?** It can't be given exactly, and rule 5 forbids refusing it. So it's rounded like any other answer, and is still the whole boundary. The rounded ball is then exact at each refit, so a parent still doesn't creep.
 
 ## Rules that must always hold
-1. Every point that I gave is inside the ball, and the ball holds every ball that I gave, by the package's own tests.
+1. Every point that I gave is inside the ball, and the ball holds every ball that I gave, by the package's own tests. That goes for a single-precision answer too, once it's turned back into an ordinary ball.
 2. No ball that holds my items is smaller, beyond rounding.
 3. Reordering or repeating my items, or changing the seed, doesn't change the ball, beyond rounding.
 4. The boundary items are my own, there's at most one more of them than the dimension, they touch the surface from inside, and they alone give the same ball.
@@ -14,6 +13,9 @@
 7. The seed decides the order of the search, so someone who doesn't know it can't choose a slow order.
 8. If one of my balls holds all the others, the answer is exactly the first such ball, and it alone is the boundary. So refitting a parent with its unmoved children never makes it creep.
 9. If one ball holds another, it contains every position that the other contains, with no tolerance. So a hit on a child is never a miss on its parent.
+10. A single-precision answer never has a NaN, an infinity or a negative radius.
+11. A single-precision answer has the ordinary answer's boundary or refusal, and the nearest F32s to its centre. If the ordinary ball is made of F32s, it's unchanged. The only other refusal is for a ball that's too large for F32s.
+12. A single-precision ball turns back into an ordinary ball with exactly the same numbers.
 
 ## Other rules
 - The search is Welzl's in the form of Matoušek, Sharir and Welzl, since pinning points to the boundary by recursion goes wrong in floats. After 1,000 changes to the boundary it takes the farthest item each time, as Gärtner's does.
@@ -22,3 +24,7 @@
 - A radius of minus zero is 0.
 - A ball that touches another from inside usually isn't held by it, unless it's a point or they share a centre.
 - The dimension has to be at least 1.
+- If the margin in `holds` takes a radius past the largest F64, no answer could hold every item, so it's refused as an overflow.
+- That margin passes 1e-12 of the radius at about 9,000 dimensions. There rule 9 wins, and `holds` may say no to a ball that's inside by a little more than that.
+- For rule 1, a single-precision radius is measured from the rounded centre, and is rounded up. So a lone point that isn't made of F32s gets a radius above 0, and a radius that needs even a little more than the largest F32 is refused.
+- A coordinate of the centre is too large for single precision only if it rounds to an infinity. One that's just past the largest F32 rounds down to it.
