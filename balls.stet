@@ -5,6 +5,7 @@ pub module
 import ./ball_site { BallSite }
 import ./frame { Frame }
 import ./point_site { PointSite }
+import ./single
 import ./support { Site }
 import ./vector
 import ./welzl
@@ -21,6 +22,9 @@ pub data Enclosure<Point, n> {
   // Where each of those is in the input.
   boundary_indexes: List<Size>,
 }
+
+// A ball in single precision, as a file or a graphics card keeps it.
+pub data BallF32<n> { centre: [F32; n], radius: F32 }
 
 pub type Refusal =
   | no_points
@@ -74,6 +78,11 @@ pub fn Ball.holds<n>(self, other: Ball<n>) -> Bool {
   claim if are_sound and other.radius == 0.0 { result == @contains(other.centre) }
 
   @is_valid() and other.is_valid() and vector.reach(@centre, other.centre, other.radius) <= @radius
+}
+
+// Returns an ordinary ball with exactly the same numbers, whatever they are.
+pub fn BallF32.to_ball<n>(self) -> Ball<n> {
+  Ball { centre: single.widened(@centre), radius: F64(@radius) }
 }
 
 spec fn is_bounded<n>(ball: Ball<n>) -> Bool {
