@@ -26,6 +26,13 @@ pub data Enclosure<Point, n> {
 // A ball in single precision, as a file or a graphics card keeps it.
 pub data BallF32<n> { centre: [F32; n], radius: F32 }
 
+// An Enclosure whose ball is in single precision.
+pub data EnclosureF32<Point, n> {
+  ball: BallF32<n>,
+  boundary: List<Point>,
+  boundary_indexes: List<Size>,
+}
+
 pub type Refusal =
   | no_points
   | not_finite(Size)  // The index of the first point that has a NaN or an infinity.
@@ -57,6 +64,14 @@ BallRefusal is Shown {
       :radius_overflows => "the enclosing ball's radius is too large for an F64"
     }
   }
+}
+
+// There's an ordinary answer, but a coordinate of its centre, or the radius that it needs in single
+// precision, is beyond about 3.4e38.
+pub data TooLargeForF32 {}
+
+TooLargeForF32 is Shown {
+  fn text(self) -> Text { "the ball is too large for single precision" }
 }
 
 // Whether a position is inside the ball or on its surface. There's no tolerance, and a position
@@ -248,6 +263,32 @@ pub fn enclose_balls<Item: Copy, n>(
 
   (ball, boundary_indexes) = smallest_around(balls, seed)
   Enclosure { ball, boundary: boundary_indexes.map(index => items[index]), boundary_indexes }
+}
+
+// Returns the answer of `enclose` with its ball in single precision. Once that's turned back by
+// `to_ball`, it still `contains` every point.
+//
+//     found = balls.enclose_f32(mesh, 42, vertex => [F64(vertex.x), F64(vertex.y), F64(vertex.z)])
+pub fn enclose_f32<Point: Copy, n>(
+  points: [Point],
+  seed: i128,
+  coordinates: fn(Point) -> [F64; n],
+) -> EnclosureF32<Point, n> fails Refusal | TooLargeForF32 {
+  require n >= 1
+
+  positions = points.map(point => coordinates(point))
+  found = enclose(positions, seed, position => position)
+
+  // Rounding moves the centre, so the radius has to be measured again.
+  centre = single.nearest(found.ball.centre) else fail TooLargeForF32 {}
+  needed = ball_at(single.widened(centre), positions) catch _ { fail TooLargeForF32 {} }
+  radius = single.rounded_up(needed.radius) else fail TooLargeForF32 {}
+
+  EnclosureF32 {
+    ball: BallF32 { centre, radius },
+    boundary: found.boundary_indexes.map(index => points[index]),
+    boundary_indexes: found.boundary_indexes,
+  }
 }
 
 spec fn holds_every<n>(holder: Ball<n>, balls: [Ball<n>]) -> Bool {

@@ -1,6 +1,6 @@
 // Examples in single precision, with answers that were worked out by hand.
 
-import balls { Ball, BallF32 }
+import balls { Ball, BallF32, EnclosureF32, Refusal, TooLargeForF32, enclose_f32 }
 
 fn disc(x: F64, y: F64, radius: F64) -> Ball<2> { Ball { centre: [x, y], radius } }
 fn disc_f32(x: F32, y: F32, radius: F32) -> BallF32<2> { BallF32 { centre: [x, y], radius } }
@@ -22,4 +22,75 @@ test "a damaged ball turns back unmended, so that it's still refused as an item"
     and ball.centre[1].bits() == F64(-0.0).bits()
     and ball.radius == -1.0
   expect balls.enclose_balls([ball], 1, item => item) fails :not_finite(0)
+}
+
+fn around_points<n>(points: [[F64; n]], seed: Int = 1) -> EnclosureF32<[F64; n], n> {
+  enclose_f32(points, seed, point => point)
+}
+
+test "an answer for points that's made of F32s is unchanged" (seed: Int) {
+  found = around_points<2>([[0.0, 0.0], [6.0, 8.0], [3.0, 1.0]], seed)
+  expect found.ball == disc_f32(3.0, 4.0, 5.0) and found.boundary_indexes == [0, 1]
+  expect around_points<3>([[1.5, -2.0, 0.25]], seed).ball
+    == BallF32<3> { centre: [1.5, -2.0, 0.25], radius: 0.0 }
+}
+
+test "the centre is rounded to the nearest F32s" (seed: Int) {
+  found = around_points<2>([[0.1, -100.3], [0.1, 100.3], [0.1, 7.0]], seed)
+  ball = found.ball.to_ball()
+  expect 100.2998 <= ball.radius <= 100.3002 and found.boundary_indexes == [0, 1]
+  expect ball.centre[0] == 0.100000001490116119384765625 and ball.centre[1].abs() <= 1e-4
+}
+
+// The nearest F32 to 0.7 is below it.
+test "the radius is rounded up, so that the points stay inside" (seed: Int) {
+  ball = around_points<1>([[-0.7], [0.7]], seed).ball.to_ball()
+  expect ball.contains([-0.7]) and ball.contains([0.7]) and ball.radius <= 0.7000002
+}
+
+test "a lone point gets a radius that reaches it from the rounded centre" {
+  (x, gap) = each((16_777_217.0, 1.0), (0.1, 1.490116114e-9), (1e-300, 1.4013e-45))
+  ball = around_points<1>([[x]]).ball.to_ball()
+  expect ball.contains([x]) and ball.radius.is_near(gap, 1e-5 * gap)
+}
+
+test "points that are too large for F32s still have an ordinary answer" (seed: Int) {
+  inputs: List<List<[F64; 2]>> = [
+    [[1e39, 0.0]],
+    [[-1e39, 0.0], [1e39, 0.0]],
+    [[-F64.max_value(), 0.1], [F64.max_value(), 0.1]],
+  ]
+
+  for points in inputs {
+    expect around_points(points, seed) fails TooLargeForF32 {}
+    expect balls.enclose(points, seed, point => point).ball.contains(points[0])
+  }
+}
+
+test "points beyond the largest F32 are answered if their ball fits" (seed: Int) {
+  most = F32.max_value()
+  expect around_points<2>([[0.0, 0.0], [2.0 * F64(most), 0.0]], seed).ball
+    == disc_f32(most, 0.0, most)
+}
+
+test "points that have no ordinary answer are refused for the same reason" (seed: Int) {
+  most = F64.max_value()
+  expect around_points<2>([], seed) fails Refusal.no_points
+  expect around_points<2>([[1e39, 0.0], [F64.nan(), 0.0]], seed) fails Refusal.not_finite(1)
+  expect around_points<2>([[-most, -most], [most, most]], seed) fails Refusal.radius_overflows
+}
+
+test "each point is read once, and the caller's own come back as the boundary" {
+  var read_points = List<Text>()
+  words: List<Str> = "a line of borrowed words".words().list()
+  found = enclose_f32(words, 1, word => {
+    read_points.push(word)
+    [F64(word.size)]
+  })
+
+  expect read_points.join(" ") == "a line of borrowed words" and found.boundary == ["a", "borrowed"]
+}
+
+test "the refusal for single precision says what's wrong" {
+  expect "{TooLargeForF32 {}}" == "the ball is too large for single precision"
 }
