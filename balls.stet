@@ -291,6 +291,30 @@ pub fn enclose_f32<Point: Copy, n>(
   }
 }
 
+// Returns the answer of `enclose_balls` with its ball in single precision. Once that's turned back
+// by `to_ball`, it still `holds` every item.
+pub fn enclose_balls_f32<Item: Copy, n>(
+  items: [Item],
+  seed: i128,
+  ball_of: fn(Item) -> Ball<n>,
+) -> EnclosureF32<Item, n> fails BallRefusal | TooLargeForF32 {
+  require n >= 1
+
+  balls = items.map(item => ball_of(item))
+  found = enclose_balls(balls, seed, ball => ball)
+
+  // Rounding moves the centre, so the radius has to be measured again.
+  centre = single.nearest(found.ball.centre) else fail TooLargeForF32 {}
+  needed = holder_at(single.widened(centre), balls) catch _ { fail TooLargeForF32 {} }
+  radius = single.rounded_up(needed.radius) else fail TooLargeForF32 {}
+
+  EnclosureF32 {
+    ball: BallF32 { centre, radius },
+    boundary: found.boundary_indexes.map(index => items[index]),
+    boundary_indexes: found.boundary_indexes,
+  }
+}
+
 spec fn holds_every<n>(holder: Ball<n>, balls: [Ball<n>]) -> Bool {
   every ball in balls { holder.holds(ball) }
 }

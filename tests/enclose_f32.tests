@@ -1,6 +1,6 @@
 // Examples in single precision, with answers that were worked out by hand.
 
-import balls { Ball, BallF32, EnclosureF32, Refusal, TooLargeForF32, enclose_f32 }
+import balls { Ball, BallF32, BallRefusal, EnclosureF32, Refusal, TooLargeForF32 }
 
 fn disc(x: F64, y: F64, radius: F64) -> Ball<2> { Ball { centre: [x, y], radius } }
 fn disc_f32(x: F32, y: F32, radius: F32) -> BallF32<2> { BallF32 { centre: [x, y], radius } }
@@ -25,7 +25,7 @@ test "a damaged ball turns back unmended, so that it's still refused as an item"
 }
 
 fn around_points<n>(points: [[F64; n]], seed: Int = 1) -> EnclosureF32<[F64; n], n> {
-  enclose_f32(points, seed, point => point)
+  balls.enclose_f32(points, seed, point => point)
 }
 
 test "an answer for points that's made of F32s is unchanged" (seed: Int) {
@@ -83,7 +83,7 @@ test "points that have no ordinary answer are refused for the same reason" (seed
 test "each point is read once, and the caller's own come back as the boundary" {
   var read_points = List<Text>()
   words: List<Str> = "a line of borrowed words".words().list()
-  found = enclose_f32(words, 1, word => {
+  found = balls.enclose_f32(words, 1, word => {
     read_points.push(word)
     [F64(word.size)]
   })
@@ -93,4 +93,88 @@ test "each point is read once, and the caller's own come back as the boundary" {
 
 test "the refusal for single precision says what's wrong" {
   expect "{TooLargeForF32 {}}" == "the ball is too large for single precision"
+}
+
+fn around_balls<n>(items: [Ball<n>], seed: Int = 1) -> EnclosureF32<Ball<n>, n> {
+  balls.enclose_balls_f32(items, seed, item => item)
+}
+
+test "spheres get a parent that holds them" (seed: Int) {
+  spheres = [
+    Ball<3> { centre: [-5.0, 0.0, 0.0], radius: 2.15 },
+    Ball<3> { centre: [0.0, 1.0, 0.0], radius: 1.0 },
+    Ball<3> { centre: [5.0, 0.0, 0.0], radius: 2.15 },
+  ]
+
+  found = around_balls(spheres, seed)
+  parent = found.ball.to_ball()
+  expect Ball<3> { centre: [0.0; 3], radius: 1e-5 }.contains(parent.centre)
+  expect 7.14999 <= parent.radius <= 7.15001 and found.boundary_indexes == [0, 2]
+  expect spheres.all(sphere => parent.holds(sphere))
+}
+
+test "an item of F32s that holds the others is exactly the answer" (seed: Int) {
+  found = around_balls([disc(1.0, 1.0, 1.0), disc(0.5, 0.25, 5.0)], seed)
+  expect found.ball == disc_f32(0.5, 0.25, 5.0) and found.boundary_indexes == [1]
+
+  stored = disc_f32(3.0, 4.0, 5.0)
+  again = around_balls([stored.to_ball(), disc(3.0, 5.0, 1.0)], seed)
+  expect again.ball == stored and again.boundary_indexes == [0]
+}
+
+test "any other item that holds the rest is rounded once, and then doesn't creep" (seed: Int) {
+  children = [disc(1.0, 1.0, 1.0), disc(0.1, 0.2, 5.0)]
+  found = around_balls(children, seed)
+  parent = found.ball.to_ball()
+  expect found.boundary_indexes == [1] and parent.holds(children[1]) and parent.radius <= 5.000001
+
+  again = around_balls(children[..] + [parent], seed)
+  expect again.ball == found.ball and again.boundary_indexes == [2]
+}
+
+test "a zero keeps its sign in the centre, and has none in the radius" {
+  ball = around_balls([disc(-0.0, 0.0, -0.0)]).ball
+  expect ball.centre.map(x => x.bits()) == [1 << 31, 0] and ball.radius.bits() == 0
+}
+
+// The last would overflow even an F64, once its centre had moved.
+test "a ball that's too large for F32s still has an ordinary answer" (seed: Int) {
+  most = F64(F32.max_value())
+  for item in [
+    disc(0.0, 0.0, 1e39),
+    disc(0.0, -1e39, 1.0),
+    disc(0.0, 0.0, most.nextafter(1e39)),
+    disc(0.1, 0.0, most),
+    disc(0.1, 0.0, F64.max_value()),
+  ] {
+    expect around_balls([item], seed) fails TooLargeForF32 {}
+    expect balls.enclose_balls([item], seed, given => given).ball == item
+  }
+}
+
+test "a radius of the largest F32 is answered" (seed: Int) {
+  most = F32.max_value()
+  expect around_balls([disc(0.0, 0.0, F64(most))], seed).ball == disc_f32(0.0, 0.0, most)
+}
+
+test "balls that have no ordinary answer are refused for the same reason" (seed: Int) {
+  huge = disc(0.0, 0.0, 1e39)
+  expect around_balls<2>([], seed) fails BallRefusal.no_balls
+  expect around_balls([huge, disc(1.0, 1.0, -2.0)], seed) fails BallRefusal.negative_radius(1)
+  expect around_balls([huge, disc(F64.nan(), 1.0, -2.0)], seed) fails BallRefusal.not_finite(1)
+  expect around_balls(
+    [disc(-1e308, 0.0, 1e308), disc(1e308, 0.0, 1e308)],
+    seed,
+  ) fails BallRefusal.radius_overflows
+}
+
+test "each item is read once, and the caller's own come back as the boundary" {
+  var read_items = List<Text>()
+  words: List<Str> = "a line of borrowed words".words().list()
+  found = balls.enclose_balls_f32(words, 1, word => {
+    read_items.push(word)
+    Ball { centre: [F64(word.size)], radius: 0.25 }
+  })
+
+  expect read_items.join(" ") == "a line of borrowed words" and found.boundary == ["a", "borrowed"]
 }
