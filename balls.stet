@@ -97,6 +97,9 @@ pub fn Ball.holds<n>(self, other: Ball<n>) -> Bool {
 
 // Returns an ordinary ball with exactly the same numbers, whatever they are.
 pub fn BallF32.to_ball<n>(self) -> Ball<n> {
+  claim identical(result.radius, F64(@radius))
+  claim every axis in 0..n { identical(result.centre[axis], F64(@centre[axis])) }
+
   Ball { centre: single.widened(@centre), radius: F64(@radius) }
 }
 
@@ -213,6 +216,14 @@ pub fn enclose_balls<Item: Copy, n>(
     every item in items { result.ball.holds(ball_of(item)) }
   }
 
+  // The radius reaches the farthest item and no further.
+  claim if succeeds { is_tight(result.ball, items.map(item => ball_of(item))) }
+
+  // On no axis is the centre beyond those of all the items.
+  claim if succeeds {
+    is_among(result.ball.centre, items.map(item => ball_of(item)))
+  }
+
   // If the first of the largest items holds all the others, it's the answer and the whole boundary.
   claim every at, item in items {
     if is_first_holder(at, items.map(other => ball_of(other))) {
@@ -276,8 +287,49 @@ pub fn enclose_f32<Point: Copy, n>(
 ) -> EnclosureF32<Point, n> fails Refusal | TooLargeForF32 {
   require n >= 1
 
+  claim terminates
+  claim never panics except [centre_was_lost]
+
+  claim if succeeds { is_sound(result.ball.to_ball()) }
+  claim if succeeds {
+    every point in points { result.ball.to_ball().contains(coordinates(point)) }
+  }
+
+  claim if succeeds {
+    any point in points {
+      single.is_barely_above(
+        result.ball.radius,
+        vector.distance(result.ball.to_ball().centre, coordinates(point)),
+      )
+    }
+  }
+
+  // The rest is the answer of `enclose`, for the same positions and seed.
+  claim enclose.calls.size == 1
+  claim before enclose<[F64; n], n>(given, given_seed, _) {
+    identical(given, points.map(point => coordinates(point))) and given_seed == seed
+  }
+
+  claim if succeeds {
+    last enclose<[F64; n], n> returned ordinary
+      and is_rounding_of(result.ball, ordinary.ball)
+      and result.boundary_indexes == ordinary.boundary_indexes
+      and is_boundary_of(points, result)
+  }
+
+  claim (fails Refusal(_)) == enclose<[F64; n], n> failed _
+  claim if fails Refusal(refusal) { enclose<[F64; n], n> failed Refusal(refusal) }
+
+  // Only huge coordinates can be refused for their size.
+  claim if fails TooLargeForF32 {} {
+    any point in points { not vector.is_within(coordinates(point), 1e24) }
+  }
+
   positions = points.map(point => coordinates(point))
   found = enclose(positions, seed, position => position)
+  prove if (every position in positions { vector.is_within(position, 1e24) }) {
+    vector.is_within(found.ball.centre, 1e24)
+  }
 
   // Rounding moves the centre, so the radius has to be measured again.
   centre = single.nearest(found.ball.centre) else fail TooLargeForF32 {}
@@ -300,13 +352,62 @@ pub fn enclose_balls_f32<Item: Copy, n>(
 ) -> EnclosureF32<Item, n> fails BallRefusal | TooLargeForF32 {
   require n >= 1
 
+  claim terminates
+  claim never panics except [centre_was_lost]
+
+  claim if succeeds { is_sound(result.ball.to_ball()) }
+  claim if succeeds {
+    every item in items { result.ball.to_ball().holds(ball_of(item)) }
+  }
+
+  claim if succeeds {
+    any item in items {
+      single.is_barely_above(
+        result.ball.radius,
+        vector.reach(result.ball.to_ball().centre, ball_of(item).centre, ball_of(item).radius),
+      )
+    }
+  }
+
+  // The rest is the answer of `enclose_balls`, for the same balls and seed.
+  claim enclose_balls.calls.size == 1
+  claim before enclose_balls<Ball<n>, n>(given, given_seed, _) {
+    identical(given, items.map(item => ball_of(item))) and given_seed == seed
+  }
+
+  claim if succeeds {
+    last enclose_balls<Ball<n>, n> returned ordinary
+      and is_rounding_of(result.ball, ordinary.ball)
+      and result.boundary_indexes == ordinary.boundary_indexes
+      and is_boundary_of(items, result)
+  }
+
+  claim (fails BallRefusal(_)) == enclose_balls<Ball<n>, n> failed _
+  claim if fails BallRefusal(refusal) { enclose_balls<Ball<n>, n> failed BallRefusal(refusal) }
+
+  // Only huge numbers can be refused for their size.
+  claim if fails TooLargeForF32 {} {
+    any item in items {
+      not vector.is_within(ball_of(item).centre, 1e24) or ball_of(item).radius > 1e24
+    }
+  }
+
   balls = items.map(item => ball_of(item))
   found = enclose_balls(balls, seed, ball => ball)
+  prove holds_every(found.ball, balls) and is_tight(found.ball, balls)
+  prove is_among(found.ball.centre, balls)
+  prove if (every ball in balls { vector.is_within(ball.centre, 1e24) }) {
+    vector.is_within(found.ball.centre, 1e24)
+  }
 
   // Rounding moves the centre, so the radius has to be measured again.
   centre = single.nearest(found.ball.centre) else fail TooLargeForF32 {}
   needed = holder_at(single.widened(centre), balls) catch _ { fail TooLargeForF32 {} }
+  prove if single.are_exact(found.ball.centre) { needed.radius == found.ball.radius }
+  proof single.equals_are_exact(found.ball.radius, needed.radius)
   radius = single.rounded_up(needed.radius) else fail TooLargeForF32 {}
+  prove identical(BallF32 { centre, radius }.to_ball().centre, needed.centre)
+  proof stays_tight(needed, radius, balls)
 
   EnclosureF32 {
     ball: BallF32 { centre, radius },
@@ -315,8 +416,43 @@ pub fn enclose_balls_f32<Item: Copy, n>(
   }
 }
 
+// The centre is the nearest to the ordinary one, and a ball that's made of F32s is unchanged.
+spec fn is_rounding_of<n>(rounded: BallF32<n>, ordinary: Ball<n>) -> Bool {
+  (every axis, x in ordinary.centre { identical(rounded.centre[axis], F32(x)) })
+    and if single.is_exact(ordinary.radius) and single.are_exact(ordinary.centre) {
+      F64(rounded.radius) == ordinary.radius
+    }
+}
+
+proof fn stays_tight<n>(holder: Ball<n>, radius: F32, balls: [Ball<n>]) {
+  require is_tight(holder, balls), single.is_barely_above(radius, holder.radius)
+
+  claim any ball in balls {
+    single.is_barely_above(radius, vector.reach(holder.centre, ball.centre, ball.radius))
+  }
+}
+
+spec fn is_boundary_of<Item: Copy, n>(items: [Item], found: EnclosureF32<Item, n>) -> Bool {
+  found.boundary.size == found.boundary_indexes.size and every i, index in found.boundary_indexes {
+    index < items.size and identical(found.boundary[i], items[index])
+  }
+}
+
 spec fn holds_every<n>(holder: Ball<n>, balls: [Ball<n>]) -> Bool {
   every ball in balls { holder.holds(ball) }
+}
+
+spec fn is_tight<n>(holder: Ball<n>, balls: [Ball<n>]) -> Bool {
+  any ball in balls {
+    vector.reach(holder.centre, ball.centre, ball.radius) == holder.radius
+  }
+}
+
+spec fn is_among<n>(centre: [F64; n], balls: [Ball<n>]) -> Bool {
+  every axis in 0..n {
+    (any ball in balls { ball.centre[axis] <= centre[axis] })
+      and any ball in balls { ball.centre[axis] >= centre[axis] }
+  }
 }
 
 spec fn is_first_holder<n>(at: Int, balls: [Ball<n>]) -> Bool {
@@ -334,7 +470,8 @@ fn smallest_around<n>(balls: [Ball<n>], seed: i128) -> (Ball<n>, List<Size>) fai
   require not balls.is_empty()
   proved require every ball in balls { is_sound(ball) }
 
-  claim if succeeds { holds_every(result.0, balls) }
+  claim if succeeds { holds_every(result.0, balls) and is_tight(result.0, balls) }
+  claim if succeeds { is_among(result.0.centre, balls) }
   claim if succeeds { 1 <= result.1.size <= n + 1 and is_rising(result.1) }
   claim if succeeds {
     every index in result.1 { index < balls.size }
@@ -451,13 +588,19 @@ fn holder_at<n>(centre: [F64; n], balls: [Ball<n>]) -> Ball<n> fails BallRefusal
   proved require is_finite(centre) and every ball in balls { is_sound(ball) }
 
   claim if succeeds { holds_every(result, balls) }
+  claim if succeeds {
+    identical(result.centre, centre) and (balls.is_empty() or is_tight(result, balls))
+  }
+
   claim if fails { fails :radius_overflows }
   claim if vector.is_within(centre, 1e25) and (every ball in balls { is_moderate(ball) }) {
     succeeds
   }
 
   var radius = 0.0
-  for ball in balls {
+  for at, ball in balls {
+    invariant if at == 0 { radius == 0.0 } else { is_tight(Ball { centre, radius }, balls[..at]) }
+
     reach = vector.reach(centre, ball.centre, ball.radius)
     if not reach.is_finite() { fail :radius_overflows }
     if reach > radius { radius = reach }

@@ -1,8 +1,9 @@
 // A generic function is proved for the types and closures that it's called with, so this file calls
-// `enclose` and `enclose_balls` in each way that README.md names. The package's users can't import
+// each of the package's searches in each way that README.md names. The package's users can't import
 // it.
 
-import ./balls { Ball, Enclosure, enclose, enclose_balls }
+import ./balls { Ball, Enclosure, EnclosureF32 }
+import ./balls { enclose, enclose_balls, enclose_balls_f32, enclose_f32 }
 
 pub fn in_1_dimension(points: [[F64; 1]], seed: i128) -> Enclosure<[F64; 1], 1> {
   enclose(points, seed, point => point)
@@ -82,4 +83,44 @@ pub data WideTown { name: Text, east: F64, north: F64, extent: F64 }
 
 pub fn wide_towns(items: [WideTown], seed: i128) -> Enclosure<WideTown, 2> {
   enclose_balls(items, seed, town => Ball { centre: [town.east, town.north], radius: town.extent })
+}
+
+pub fn f32_in_1(points: [[F64; 1]], seed: i128) -> EnclosureF32<[F64; 1], 1> {
+  enclose_f32(points, seed, point => point)
+}
+
+pub fn f32_in_2(points: [[F64; 2]], seed: i128) -> EnclosureF32<[F64; 2], 2> {
+  enclose_f32(points, seed, point => point)
+}
+
+pub fn f32_in_3(points: [[F64; 3]], seed: i128) -> EnclosureF32<[F64; 3], 3> {
+  enclose_f32(points, seed, point => point)
+}
+
+pub fn f32_in_4(points: [[F64; 4]], seed: i128) -> EnclosureF32<[F64; 4], 4> {
+  enclose_f32(points, seed, point => point)
+}
+
+pub fn vertices_f32(points: [Vertex], seed: i128) -> EnclosureF32<Vertex, 3> {
+  enclose_f32(points, seed, vertex => [F64(vertex.x), F64(vertex.y), F64(vertex.z)])
+}
+
+pub fn balls_f32_in_1(items: [Ball<1>], seed: i128) -> EnclosureF32<Ball<1>, 1> {
+  enclose_balls_f32(items, seed, item => item)
+}
+
+pub fn balls_f32_in_2(items: [Ball<2>], seed: i128) -> EnclosureF32<Ball<2>, 2> {
+  enclose_balls_f32(items, seed, item => item)
+}
+
+pub fn balls_f32_in_3(items: [Ball<3>], seed: i128) -> EnclosureF32<Ball<3>, 3> {
+  enclose_balls_f32(items, seed, item => item)
+}
+
+pub fn balls_f32_in_4(items: [Ball<4>], seed: i128) -> EnclosureF32<Ball<4>, 4> {
+  enclose_balls_f32(items, seed, item => item)
+}
+
+pub fn nodes_f32(items: [Node], seed: i128) -> EnclosureF32<Node, 3> {
+  enclose_balls_f32(items, seed, node => node.bounds)
 }

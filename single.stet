@@ -1,8 +1,26 @@
 // Converts between F64s and single precision.
 
+import ./vector
+
 const largest = F64(F32.max_value())
 
+pub spec fn is_exact(x: F64) -> Bool { F64(F32(x)) == x }
+
+pub spec fn are_exact<n>(position: [F64; n]) -> Bool {
+  every x in position { identical(F64(F32(x)), x) }
+}
+
+pub spec fn is_barely_above(up: F32, length: F64) -> Bool {
+  length <= F64(up) <= length * 1.0000003 + 4e-45
+}
+
+pub proof fn equals_are_exact(x: F64, y: F64) {
+  claim if x == y and is_exact(x) { is_exact(y) }
+}
+
 pub fn widened<n>(position: [F32; n]) -> [F64; n] {
+  claim every axis in 0..n { identical(result[axis], F64(position[axis])) }
+
   var wide = [0.0; n]
   for axis in 0..n { wide[axis] = F64(position[axis]) }
   wide
@@ -10,6 +28,19 @@ pub fn widened<n>(position: [F32; n]) -> [F64; n] {
 
 // Rounds each coordinate to the nearest F32, with ties to even. Returns none if one is too large.
 pub fn nearest<n>(position: [F64; n]) -> [F32; n]? {
+  claim (result is none) == any x in position { not F32(x).is_finite() }
+  claim if result is some(near) {
+    every axis in 0..n {
+      near[axis].is_finite() and identical(near[axis], F32(position[axis]))
+    }
+  }
+
+  claim if result is some(near) and are_exact(position) { identical(widened(near), position) }
+
+  claim if vector.is_within(position, 1e24) {
+    result is some(near) and vector.is_within(widened(near), 1e25)
+  }
+
   var rounded: [F32; n] = [0.0; n]
   for axis in 0..n { rounded[axis] = F32(position[axis]) }
   if rounded.all(x => x.is_finite()) { rounded } else { none }
@@ -18,6 +49,13 @@ pub fn nearest<n>(position: [F64; n]) -> [F32; n]? {
 // Returns an F32 that's at least the length and barely more, or none if no F32 is that large. A
 // length that's already an F32 is unchanged.
 pub fn rounded_up(length: F64) -> F32? {
+  proved require length >= 0.0
+
+  claim (result is none) == (length > F64(F32.max_value()))
+  claim if result is some(up) { up.is_finite() and is_barely_above(up, length) }
+
+  claim if result is some(up) and is_exact(length) { F64(up) == length }
+
   if length > largest { return none }
 
   near = F32(length)

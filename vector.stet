@@ -47,7 +47,7 @@ pub fn squared_distance<n>(a: [F64; n], b: [F64; n]) -> F64 {
 pub fn distance<n>(a: [F64; n], b: [F64; n]) -> F64 {
   claim not (result < 0.0)
   claim if is_moderate(a) and is_moderate(b) { result.is_finite() }
-  claim if is_within(a, 1e25) and is_within(b, 1e25) { result <= 1e55 }
+  claim if is_within(a, 1e25) and is_within(b, 1e25) { result <= 1e35 }
   claim if a == b and is_within(a, F64.max_value()) { result == 0.0 }
 
   squared = squared_distance(a, b)
@@ -59,6 +59,7 @@ pub fn distance<n>(a: [F64; n], b: [F64; n]) -> F64 {
     invariant not (widest < 0.0)
     invariant if a == b and is_within(a, F64.max_value()) { widest == 0.0 }
     invariant if is_moderate(a) and is_moderate(b) { 0.0 <= widest <= 3e50 }
+    invariant if is_within(a, 1e25) and is_within(b, 1e25) { widest <= 3e25 }
     invariant every done in 0..axis { not ((a[done] - b[done]).abs() > widest) }
 
     widest = max(widest, (a[axis] - b[axis]).abs())
@@ -83,7 +84,7 @@ pub fn distance<n>(a: [F64; n], b: [F64; n]) -> F64 {
 // both are measured by `distance`. It's the least such radius, up to rounding.
 pub fn reach<n>(from: [F64; n], centre: [F64; n], radius: F64) -> F64 {
   claim if is_within(from, 1e25) and is_within(centre, 1e25) and 0.0 <= radius <= 1e25 {
-    result.is_finite()
+    result.is_finite() and result <= 1e38
   }
 
   if from == centre { return radius }
