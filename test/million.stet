@@ -24,6 +24,22 @@ fn check<n>(input: Str, points: [[F64; n]], radius: F64) {
       or not points.all(point => ball.contains(point)) {
     fail WrongBall { input, radius: ball.radius }
   }
+
+  check_f32("{input}, in single precision", points, radius)
+}
+
+fn check_f32<n>(input: Str, points: [[F64; n]], radius: F64) {
+  start = Clock.monotonic()
+  ball = balls.enclose_f32(points, 7, point => point).ball.to_ball()
+  time = Clock.monotonic() - start
+  Console.print("{input}: {time}")
+  if time > time_limit { fail TooSlow { input, time } }
+
+  centre_rounding = 6e-8 * ball.centre.sum(x => x.abs())
+  if not ball.radius.is_near(radius, 3e-7 * radius + centre_rounding)
+      or not points.all(point => ball.contains(point)) {
+    fail WrongBall { input, radius: ball.radius }
+  }
 }
 
 fn on_circle(radius: F64, angle: F64) -> [F64; 2] { [radius * angle.cos(), radius * angle.sin()] }

@@ -28,7 +28,22 @@ fn check<n>(input: Str, items: [Ball<n>], wanted: Ball<n>) -> List<Size> {
     fail WrongBall { input, radius: ball.radius }
   }
 
+  check_f32("{input}, in single precision", items, wanted.radius)
   found.boundary_indexes
+}
+
+fn check_f32<n>(input: Str, items: [Ball<n>], radius: F64) {
+  start = Clock.monotonic()
+  ball = balls.enclose_balls_f32(items, 7, item => item).ball.to_ball()
+  time = Clock.monotonic() - start
+  Console.print("{input}: {time}")
+  if time > time_limit { fail TooSlow { input, time } }
+
+  centre_rounding = 6e-8 * ball.centre.sum(x => x.abs())
+  if not ball.radius.is_near(radius, 3e-7 * radius + centre_rounding)
+      or not items.all(item => ball.holds(item)) {
+    fail WrongBall { input, radius: ball.radius }
+  }
 }
 
 // The first three balls all touch the same end.
