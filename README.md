@@ -47,6 +47,30 @@ fn main() {
 }
 ```
 
+To store a mesh's sphere as four 32-bit floats, and use it again after loading:
+
+```stet
+import geometry/balls { BallF32 }
+
+data Vertex { x: F32, y: F32, z: F32 }
+
+fn main() {
+  mesh = [
+    Vertex { x: -1.0, y: 0.0, z: 0.1 },
+    Vertex { x: 1.0, y: 0.0, z: 0.1 },
+    Vertex { x: 0.0, y: 2.3, z: 0.1 },
+  ]
+
+  sphere = balls.enclose_f32(mesh, 42, vertex => [F64(vertex.x), F64(vertex.y), F64(vertex.z)]).ball
+  [x, y, z] = sphere.centre
+  stored: [F32; 4] = [x, y, z, sphere.radius]  // These go in a file, or to the graphics card.
+
+  loaded = BallF32 { centre: [stored[0], stored[1], stored[2]], radius: stored[3] }.to_ball()
+  is_inside = mesh.all(vertex => loaded.contains([F64(vertex.x), F64(vertex.y), F64(vertex.z)]))
+  Console.print("{loaded.radius.to_fixed(3)} {is_inside}")  // 1.367 true
+}
+```
+
 demo/main.stet also bounds a 3D model. Run it with `stet run demo/main.stet`.
 
 ## Calls
@@ -66,12 +90,20 @@ It fails with a `BallRefusal`, which is `:no_balls`, `:not_finite(index)`, `:neg
 
 `parent.holds(child)` says whether the distance between the centres, plus the child's radius, is at most the parent's. If it's true, the parent `contains` every position that the child does, with no tolerance. That takes a margin of (n + 16) × 1.1e-16 of the radius, and one of the tiniest F64s, so a child that only just fits may get a no. There's no margin if the centres are the same, when it compares the radii, or if the child's radius is 0, when it agrees with `contains`. It's false if either ball would be refused as an item.
 
+`enclose_f32` and `enclose_balls_f32` take the same arguments as `enclose` and `enclose_balls`, and return the same boundary. Their `ball` is a `BallF32`, whose `centre` and `radius` are F32s. Each coordinate is the nearest F32 to the ordinary one, with ties to even. The radius is measured from that centre and rounded up, so every item is still inside, which it may not be if you convert the numbers yourself. An ordinary answer that's all F32s is unchanged, so a parent that's refitted along with its unmoved children still doesn't creep.
+
+They fail with the same `Refusal` or `BallRefusal` as the ordinary call. If that has an answer, they fail with `TooLargeForF32` when a coordinate of the centre, or the radius, would be beyond about 3.4e38.
+
+`ball.to_ball()` turns any `BallF32`, including one that you've made, into a `Ball` with exactly the same numbers. Use that for `contains` and `holds`, and as an item of a parent. Those tests work in F64s, so a test of your own in F32s, such as a shader's, needs a margin for its own rounding.
+
 ## Accuracy and speed
 The radius is the smallest to within 1e-12 of its size. The centre is usually as close, but can be off by up to 1e-6 of the radius when extra points lie almost on the surface, since the last digits of the input then move it that far. On top of both comes rounding the centre to F64s, which shows if a tiny ball is far from the origin. The seed, the order and repeats change the ball only within those limits. If several sets of points fix the ball, as a square's two diagonals do, they may change which set you get. All of this goes for balls too, whose radius may be off by another 1e-323.
 
 The expected time is linear in the number of points, and grows with the dimension. On one core, ten points in 3D took about 1 µs, a million took 40 to 100 ms, and a million in 10 dimensions took up to 0.5 s. It works on two copies of the coordinates, and doesn't recurse. Someone who knows the seed can order the points so that the search goes through them all about a thousand times, which took 8 s for a million in 3D. So if others supply the points, use a seed that they can't guess. Only its low 64 bits count.
 
 Balls take up to about three times as long as points, and one more copy. A million in 3D took 160 ms, and in 10 dimensions 0.7 s.
+
+A single-precision radius agrees with the ordinary one to within 3e-7 of its size, plus three of the tiniest F32s. On top of that comes the distance that rounding moved the centre, so even a lone point gets a radius above 0 unless it's made of F32s. These calls take one more copy and one more pass, which added about 10 ms for a million in 3D.
 
 ## What's proved
 The proofs cover every input and seed for these kinds of point, which are listed in proved.stet:
@@ -81,7 +113,9 @@ The proofs cover every input and seed for these kinds of point, which are listed
 
 For `enclose_balls`, they cover balls in 1 to 4 dimensions, a record that holds a 3D ball, and a record with three F64 fields for a disc.
 
-Stet proves generic code for one type and function at a time, so that's where the proofs stop. Yours runs the same code, and only `enclose` or `enclose_balls` itself sees the type. To have a rule proved for your own type, write it as a claim on your function that makes the call.
+In single precision, they cover arrays and balls in 1 to 4 dimensions, the vertex with three F32 fields, and the record that holds a 3D ball.
+
+Stet proves generic code for one type and function at a time, so that's where the proofs stop. Yours runs the same code, and only the function that you call sees the type. To have a rule proved for your own type, write it as a claim on your function that makes the call.
 
 For points:
 - Every call ends, and it can't panic or run out of stack, apart from the one check below. That it ends soon is only tested.
@@ -93,11 +127,21 @@ For points:
 
 For balls:
 - Every call ends and can't panic, and the boundary is from 1 to n + 1 of your items with rising indexes, just as for points.
-- The answer `holds` every item. What that means for distances is only tested.
+- The answer `holds` every item, and its radius is just what `holds` needs for one of them. What that means for distances is only tested.
+- The centre is inside the bounding box of the items' centres.
 - If the first of the largest items holds all the others, it's exactly the answer and the whole boundary. That no other item could be the first to hold them all is only tested.
 - `:no_balls` is the answer exactly when the input is empty, and an item is refused exactly when one isn't finite or has a negative radius. The refusal names the first, for the right reason.
 - Other input is never refused if no number is larger than 1e25 in size.
 - `holds` is false if either ball would be refused. Otherwise it compares the radii if the centres are the same, and agrees with `contains` if the second radius is 0.
+
+In single precision:
+- Every call ends and can't panic, apart from the same check.
+- The answer has no NaN, infinity or negative radius.
+- Once it's turned back, it `contains` every point, or `holds` every ball. Its radius is above what the farthest item needs by at most 3e-7 of that, plus 4e-45.
+- The ordinary call is made once, with a list of your items' numbers and your seed. That it answers as a call of your own would is only tested. Its refusals are passed on unchanged, and there are no others of those types. An answer has the same boundary, and each coordinate of its centre is the nearest F32.
+- If the ordinary ball is all F32s, an answer is that same ball. That it isn't refused instead is only tested beyond 1e24.
+- Nothing is refused as `TooLargeForF32` if no number is larger than 1e24 in size.
+- `to_ball` keeps every number exactly.
 
 ## What's checked on every call
 The search's centre has to be finite, or the call panics. No input is known to cause that, and the proofs about the ball and the boundary are of the calls that pass it.
@@ -114,5 +158,7 @@ The search's centre has to be finite, or the call panics. No input is known to c
 - The expected time is linear. The tests count how often the search looks at each item, from 100 items to 10,000, and on average that stays under 8 times in 3D and 19 in 10 dimensions. test/million.stet and test/million_balls.stet run a million against a time limit.
 - The seed decides the order, and an order that's slow for one seed is quick for others. Even for that seed, its time is linear.
 - For points, a cycle that's caused by rounding ends within a few dozen steps. The proof that the search ends allows far more.
+- A single-precision radius is as close to the ordinary one as is said above, its boundary touches the surface up to rounding, and a parent that's refitted doesn't creep.
+- Beyond 1e24, `TooLargeForF32` is the answer only when no ball of F32s at the rounded centre would do.
 
-tests/ checks the first five against models in exact arithmetic, on degenerate and nearly degenerate points and balls in up to 10 dimensions, at sizes from 1e-322 to the largest F64. welzl.tests and test/hostile_order.stet check the accuracy on up to 260,000 points, and 1,500 balls, that are ordered against the seed.
+tests/ checks the first five against models in exact arithmetic, on degenerate and nearly degenerate points and balls in up to 10 dimensions, at sizes from 1e-322 to the largest F64. welzl.tests and test/hostile_order.stet check the accuracy on up to 260,000 points, and 1,500 balls, that are ordered against the seed. tests/f32_rules.tests checks single precision against the ordinary answer, on the same kinds of input, over the whole range of F32s and past both its ends.

@@ -1,7 +1,7 @@
 // Sites a radio transmitter among some towns, and finds bounding spheres for a game's model and its
 // parts.
 
-import balls { Ball }
+import balls { Ball, BallF32 }
 
 // Distances are in kilometres.
 data Town { name: Text, east: F64, north: F64 }
@@ -41,6 +41,12 @@ fn bound_model() {
 
   sphere = balls.enclose(pyramid, 42, vertex => [F64(vertex.x), F64(vertex.y), F64(vertex.z)]).ball
   Console.print("The pyramid fits in a sphere of radius {sphere.radius.to_fixed(2)}.")
+
+  // A game's files keep the sphere as four F32s.
+  kept = balls.enclose_f32(pyramid, 42, vertex => [F64(vertex.x), F64(vertex.y), F64(vertex.z)])
+  [x, y, z] = kept.ball.centre
+  loaded = BallF32 { centre: [x, y, z], radius: kept.ball.radius }.to_ball()
+  if loaded.contains([0.0, 2.0, 0.0]) { Console.print("Stored as F32s, it still reaches the tip.") }
 }
 
 fn build_parent() {

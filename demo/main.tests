@@ -9,6 +9,7 @@ test "the demo sites its mast and bounds its pyramid and its dragon" {
     "It has to reach 10.0 km, for Brill, Colne, Ely.",
     "The lighthouse is out of range.",
     "The pyramid fits in a sphere of radius 1.50.",
+    "Stored as F32s, it still reaches the tip.",
     "The dragon fits in a sphere of radius 7.00.",
     "Its raised wing needs a new one.",
   ]
