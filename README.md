@@ -106,47 +106,54 @@ Balls take up to about three times as long as points, and one more copy. A milli
 A single-precision radius agrees with the ordinary one to within 3e-7 of its size, plus three of the tiniest F32s. On top of that comes the distance that rounding moved the centre, so even a lone point gets a radius above 0 unless it's made of F32s. These calls take one more copy and one more pass, which added about 10 ms for a million in 3D.
 
 ## What's proved
-The proofs cover every input and seed for these kinds of point, which are listed in proved.stet:
-- arrays of 1 to 4 coordinates, and records that hold such an array beside other data
-- a record with two F64 fields, as in the example above, and a vertex with three F32 fields
-- ids that the function looks up in a table of 3D positions
+It's proved that every item is inside the ball. That the ball is the smallest, and that the boundary touches it and fixes it, are only tested.
 
-For `enclose_balls`, they cover balls in 1 to 4 dimensions, a record that holds a 3D ball, and a record with three F64 fields for a disc.
+"Inside" and "distance" here go by the package's own `contains` and `holds`, whose accuracy is only tested too. And the rules about answers are for calls that pass [one check](#whats-checked-on-every-call), which no known input fails.
 
-In single precision, they cover arrays and balls in 1 to 4 dimensions, the vertex with three F32 fields, and the record that holds a 3D ball.
-
-Stet proves generic code for one type and function at a time, so that's where the proofs stop. Yours runs the same code, and only the function that you call sees the type. To have a rule proved for your own type, write it as a claim on your function that makes the call.
+For all four calls:
+- Every call ends. That it ends soon is only tested.
+- Nothing but that check, or running out of memory, can make a call panic.
+- The ball `contains` every point, or `holds` every ball. In single precision, that's after `to_ball`.
+- The ball has no NaN, infinity or negative radius.
+- The boundary has from 1 to n + 1 items. Each is your item at its index, and the indexes rise, with no repeats.
 
 For points:
-- Every call ends, and it can't panic or run out of stack, apart from the one check below. That it ends soon is only tested.
-- `contains` is true for every point, and the radius is finite and is exactly the distance to the farthest one. Both measure with the package's own distance, whose accuracy is only tested.
+- The radius is exactly the distance to the farthest point.
 - The centre is inside the points' bounding box.
-- The boundary has from 1 to n + 1 points. Each is the input point at its index, and the indexes rise, with no repeats.
 - `:no_points` is the answer exactly when the input is empty, and `:not_finite` exactly when some coordinate isn't finite. It names the first such point.
-- Finite points are never refused if no coordinate is larger than 1e50 in size. The prover can't follow rounding much further.
+- Other input is never refused if no coordinate is larger than 1e50 in size.
 
 For balls:
-- Every call ends and can't panic, and the boundary is from 1 to n + 1 of your items with rising indexes, just as for points.
-- The answer `holds` every item, and its radius is just what `holds` needs for one of them. What that means for distances is only tested.
+- The radius is just what `holds` needs for the item that reaches farthest.
 - The centre is inside the bounding box of the items' centres.
 - If the first of the largest items holds all the others, it's exactly the answer and the whole boundary. That no other item could be the first to hold them all is only tested.
 - `:no_balls` is the answer exactly when the input is empty, and an item is refused exactly when one isn't finite or has a negative radius. The refusal names the first, for the right reason.
 - Other input is never refused if no number is larger than 1e25 in size.
-- `holds` is false if either ball would be refused. Otherwise it compares the radii if the centres are the same, and agrees with `contains` if the second radius is 0.
+- `holds` is false if either ball isn't finite or has a negative radius. Otherwise it compares the radii if the centres are the same, and agrees with `contains` if the second radius is 0.
 
-In single precision:
-- Every call ends and can't panic, apart from the same check.
-- The answer has no NaN, infinity or negative radius.
-- Once it's turned back, it `contains` every point, or `holds` every ball. Its radius is above what the farthest item needs by at most 3e-7 of that, plus 4e-45.
-- The ordinary call is made once, with a list of your items' numbers and your seed. That it answers as a call of your own would is only tested. Its refusals are passed on unchanged, and there are no others of those types. An answer has the same boundary, and each coordinate of its centre is the nearest F32.
-- If the ordinary ball is all F32s, an answer is that same ball. That it isn't refused instead is only tested beyond 1e24.
-- Nothing is refused as `TooLargeForF32` if no number is larger than 1e24 in size.
+In single precision, a call gets an ordinary answer and rounds it. That this is the answer that you'd get from `enclose` or `enclose_balls` yourself is only tested. The rounding is proved:
+- The boundary or the refusal is unchanged, and the only new refusal is `TooLargeForF32`.
+- Each coordinate of the centre is the nearest F32.
+- The radius is what the farthest item needs from that centre, plus at most 3e-7 of that and 4e-45.
+- A ball that's already all F32s is unchanged, unless it's refused.
+- Nothing is refused as `TooLargeForF32` if no number in the input is larger than 1e24 in size.
 - `to_ball` keeps every number exactly.
 
-## What's checked on every call
-The search's centre has to be finite, or the call panics. No input is known to cause that, and the proofs about the ball and the boundary are of the calls that pass it.
+Stet proves generic code for one type and function at a time. These proofs cover every input and seed for the kinds of item that proved.stet lists:
 
-`stet add` reports that panic, and three unproved guards, which are the indexes that fetch a boundary point, a boundary ball and a ball's radius. They stay in the code because the compiler's quick search can't remove them, but the proofs above show that they never fail.
+| Call | Kinds of item |
+|-|-|
+| `enclose` | Arrays of 1 to 4 coordinates, records that hold such an array, a record with two F64 fields, a vertex with three F32 fields, and ids in a table of 3D positions |
+| `enclose_balls` | Balls in 1 to 4 dimensions, a record that holds a 3D ball, and a record with three F64 fields for a disc |
+| `enclose_f32` | Arrays of 1 to 4 coordinates, and the vertex |
+| `enclose_balls_f32` | Balls in 1 to 4 dimensions, and the record that holds a 3D ball |
+
+Other types and dimensions run the same code. To have a rule proved for yours, write it as a claim on your function that makes the call.
+
+## What's checked on every call
+The search's centre has to be finite, or the call panics. No input is known to cause that.
+
+`stet add` reports that panic, and three unproved guards, which are the indexes that fetch a boundary point, a boundary ball and a ball's radius. They stay in the code because the compiler's quick search can't remove them, but the proofs above show that they never fail for the kinds of item in the table.
 
 ## What's only tested
 - The ball is the smallest, within the limits above, whatever the seed, order and repeats.
@@ -159,6 +166,6 @@ The search's centre has to be finite, or the call panics. No input is known to c
 - The seed decides the order, and an order that's slow for one seed is quick for others. Even for that seed, its time is linear.
 - For points, a cycle that's caused by rounding ends within a few dozen steps. The proof that the search ends allows far more.
 - A single-precision radius is as close to the ordinary one as is said above, its boundary touches the surface up to rounding, and a parent that's refitted doesn't creep.
-- Beyond 1e24, `TooLargeForF32` is the answer only when no ball of F32s at the rounded centre would do.
+- For input beyond 1e24, `TooLargeForF32` is the answer only when no ball of F32s at the rounded centre would do.
 
 tests/ checks the first five against models in exact arithmetic, on degenerate and nearly degenerate points and balls in up to 10 dimensions, at sizes from 1e-322 to the largest F64. welzl.tests and test/hostile_order.stet check the accuracy on up to 260,000 points, and 1,500 balls, that are ordered against the seed. tests/f32_rules.tests checks single precision against the ordinary answer, on the same kinds of input, over the whole range of F32s and past both its ends.
