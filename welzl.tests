@@ -1,3 +1,4 @@
+import arrays
 import math { tau }
 import ./ball_site { BallSite }
 import ./balls { Ball }
@@ -6,6 +7,7 @@ import ./tests/awkward { small }
 import ./tests/awkward_balls { awkward_balls }
 import ./tests/exact
 import ./tests/exact_balls
+import ./tests/slow_for_farthest { slow_for_farthest }
 
 type PointSearch<n> = Search<PointSite<n>, n>
 type PointSupport<n> = Support<PointSite<n>, n>
@@ -234,6 +236,57 @@ test "an order of balls that's slow for one seed is quick for the others, and li
   hostile = arranged_against(777, wanted)
   expect 500.0 <= looks_to_finish(ball_search(hostile, 777)) <= 1100.0
   expect expected_looks_at_balls(hostile) <= 3.5
+}
+
+// The search meets the positions in the order that they're given here, as points and as balls.
+fn expect_no_stall<n>(wanted: [[F64; n]], seed: Int, most_looks: F64) {
+  hostile = arranged_against(seed, wanted)
+  expect looks_per_site(hostile, seed) <= most_looks
+
+  items = hostile.map(centre => Ball { centre, radius: 0.5 })
+  expect looks_to_finish(ball_search(items, seed)) <= most_looks
+}
+
+// Each position is farther from the origin than the last, in a narrow beam or a wide one. Somewhere
+// among them is a crowd that's inside, which each later step has to look past.
+fn runaways<n>(edit rng: random.Rng) -> List<[F64; n]> {
+  count = Size(rng.between(1, 4000))
+  spread = F64(10.0).pow(1.0 - 4.0 * rng.float())
+  positions = List.filled_by(count, i => {
+    var position = [0.0; n]
+    for edit x in position { x = spread * rng.normal() }
+    position[0] += 1.0
+    length = position.sum(x => x * x).sqrt()
+    for edit x in position { x *= F64(i) / F64(count) / length }
+    position
+  })
+
+  at = rng.between(1, count)
+  positions[..at] + List.filled(Size(rng.below(4000)), positions[0]) + positions[at..]
+}
+
+// A usual call in 3D, with its shuffle and its copies, takes as long as about 10 looks at each
+// site.
+const most_looks_in_space = 45.0
+
+test "no order stalls a search, even if it's built against the seed" (seed: Int) {
+  var rng = random.new(seed)
+  expect_no_stall(runaways<1>(edit rng), seed, 25.0)
+  expect_no_stall(runaways<2>(edit rng), seed, 35.0)
+  expect_no_stall(runaways<3>(edit rng), seed, most_looks_in_space)
+  expect_no_stall(runaways<10>(edit rng), seed, 100.0)
+}
+
+// The search meets a short line first, which costs few looks but uses up its patience.
+test "no order stalls a search by making it admit the farthest site each time" {
+  (start, next) = (slow_for_farthest[0], slow_for_farthest[1])
+  lead_in = List.filled_by(most_admissions_in_order + 1, i => {
+    share = 1e-6 * F64(most_admissions_in_order - i)
+    arrays.map([0, 1, 2], axis => start[axis] + share * (next[axis] - start[axis]))
+  })
+
+  wanted = lead_in + List.filled(200_000, start) + slow_for_farthest
+  expect_no_stall(wanted, each(42, 777), most_looks_in_space)
 }
 
 test "a search starts with the largest ball" (seed: Int) {
