@@ -10,7 +10,7 @@
 4. The boundary items are my own, there's at most one more of them than the dimension, they touch the surface from inside, and they alone give the same ball.
 5. Empty input, coordinates and radii that aren't finite, and negative radii are refused. Collinear, coplanar, coincident, overlapping, nested and touching items never are.
 6. Every call ends, the expected time is linear in the number of items, and no input overflows the stack.
-7. The seed decides the order of the search, so someone who doesn't know it can't choose a slow order.
+7. Knowing my seed doesn't let anyone stall a call by ordering my items. Any order of a million in 3D costs at most about ten times what a usual one does.
 8. If one of my balls holds all the others, the answer is exactly the first such ball, and it alone is the boundary. So refitting a parent with its unmoved children never makes it creep.
 9. If one ball holds another, it contains every position that the other contains, with no tolerance. So a hit on a child is never a miss on its parent.
 10. A single-precision answer never has a NaN, an infinity or a negative radius.
@@ -19,6 +19,7 @@
 
 ## Other rules
 - The search is Welzl's in the form of Matoušek, Sharir and Welzl, since pinning points to the boundary by recursion goes wrong in floats. After 1,000 changes to the boundary it takes the farthest item each time, as Gärtner's does.
+- The seed decides the order of the search. If that order uses up a budget of work, the items are shuffled once more, by a hash of their numbers and their order, and the 1,000 changes start again. A usual order hardly ever gets that far.
 - An item that's on the surface only by a tie, such as the third corner of a square, is left out of the boundary, unless rounding hides the tie. So the boundary may have an item that isn't needed, as it does for some seeds with a rectangle of 1000 by 0.3.
 - If several items are at fault, the refusal names the first. A ball that's both negative and not finite counts as not finite.
 - A radius of minus zero is 0.

@@ -99,9 +99,11 @@ They fail with the same `Refusal` or `BallRefusal` as the ordinary call. If that
 ## Accuracy and speed
 The radius is the smallest to within 1e-12 of its size. The centre is usually as close, but can be off by up to 1e-6 of the radius when extra points lie almost on the surface, since the last digits of the input then move it that far. On top of both comes rounding the centre to F64s, which shows if a tiny ball is far from the origin. The seed, the order and repeats change the ball only within those limits. If several sets of points fix the ball, as a square's two diagonals do, they may change which set you get. All of this goes for balls too, whose radius may be off by another 1e-323.
 
-The expected time is linear in the number of points, and grows with the dimension. On one core, ten points in 3D took about 1 µs, a million took 40 to 100 ms, and a million in 10 dimensions took up to 0.5 s. It works on two copies of the coordinates, and doesn't recurse. Someone who knows the seed can order the points so that the search goes through them all about a thousand times, which took 8 s for a million in 3D. So if others supply the points, use a seed that they can't guess. Only its low 64 bits count.
+The expected time is linear in the number of points, and grows with the dimension. On one core, ten points in 3D took about 1 µs, a million took 40 to 100 ms, and a million in 10 dimensions took up to 0.5 s. It works on two copies of the coordinates, and doesn't recurse.
 
 Balls take up to about three times as long as points, and one more copy. A million in 3D took 160 ms, and in 10 dimensions 0.7 s.
+
+The seed needn't be secret, and only its low 64 bits count. A search that runs longer than chance would explain shuffles the items again, by a SHA-256 hash of them all, which no order can be built against. So in 3D, the worst order costs about 25 more passes over the items, and that hash and shuffle. For a million, the worst that's known took about 0.3 s as points and 0.5 s as balls, in either precision, which is 3 to 7 times the usual. In 10 dimensions such an order took about 2 s. In n dimensions, an order can waste up to 4 × (n + 2) passes, or (n + 2)² if the items are placed for it too. The first of those is never more than a thousand, so from about 250 dimensions only a seed that can't be guessed helps.
 
 A single-precision radius agrees with the ordinary one to within 3e-7 of its size, plus three of the tiniest F32s. On top of that comes the distance that rounding moved the centre, so even a lone point gets a radius above 0 unless it's made of F32s. These calls take one more copy and one more pass, which added about 10 ms for a million in 3D.
 
@@ -163,9 +165,9 @@ The search's centre has to be finite, or the call panics. No input is known to c
 - `holds` is right to within 1e-14 of the radius, or a few of the tiniest F64s.
 - A hit on a child is a hit on any parent that holds it. The prover can't follow the triangle inequality through rounding, so tests/holds.tests tries the tightest parents and the farthest hits, at all sizes and in up to 40 dimensions.
 - The expected time is linear. The tests count how often the search looks at each item, from 100 items to 10,000, and on average that stays under 8 times in 3D and 19 in 10 dimensions. test/million.stet and test/million_balls.stet run a million against a time limit.
-- The seed decides the order, and an order that's slow for one seed is quick for others. Even for that seed, its time is linear.
+- The seed decides the order, and no order stalls a call, even if it's built against the seed. The tests draw such orders in up to 10 dimensions, and in 3D allow 45 looks at each item. test/known_seed.stet gives each call a million items in one, and allows ten times the usual time.
 - For points, a cycle that's caused by rounding ends within a few dozen steps. The proof that the search ends allows far more.
 - A single-precision radius is as close to the ordinary one as is said above, its boundary touches the surface up to rounding, and a parent that's refitted doesn't creep.
 - For input beyond 1e24, `TooLargeForF32` is the answer only when no ball of F32s at the rounded centre would do.
 
-tests/ checks the first five against models in exact arithmetic, on degenerate and nearly degenerate points and balls in up to 10 dimensions, at sizes from 1e-322 to the largest F64. welzl.tests and test/hostile_order.stet check the accuracy on up to 260,000 points, and 1,500 balls, that are ordered against the seed. tests/f32_rules.tests checks single precision against the ordinary answer, on the same kinds of input, over the whole range of F32s and past both its ends.
+tests/ checks the first five against models in exact arithmetic, on degenerate and nearly degenerate points and balls in up to 10 dimensions, at sizes from 1e-322 to the largest F64. welzl.tests and test/hostile_order.stet check the accuracy on up to 260,000 points, and 1,500 creeping balls, that are ordered against the seed. tests/f32_rules.tests checks single precision against the ordinary answer, on the same kinds of input, over the whole range of F32s and past both its ends.

@@ -1,9 +1,11 @@
 // Welzl's algorithm with his move-to-front rule, in the form of Matoušek, Sharir and Welzl. That
 // keeps the boundary from one ball to the next, and doesn't pin points to it, so a loop does the
 // work of the recursion. A search that runs long finishes by Gärtner's rule, which is to admit the
-// farthest site.
+// farthest site. One that runs longer than chance would explain is shuffled again, in a way that
+// whoever chose the order can't foresee.
 
 import random
+import sha256 { Sha256 }
 import ./support { Site, Support, is_among }
 
 // A tolerance is a share of the ball's size, in these units.
@@ -32,6 +34,8 @@ type Search<S: Site<n>, n> {
   tolerance: Tolerance = least_tolerance,
   // How many more sites may be admitted just because they come first.
   patience: Size = most_admissions_in_order,
+  // The share that's left of the work that the seed's order may cost.
+  budget: F64 = 1.0,
 }
 
 // Returns the smallest ball around the sites, whose positions have to be local to their Frame.
@@ -90,11 +94,15 @@ fn Search.step(edit self) -> Size? {
   }
 
   if @tolerance == full_tolerance { return none }
+  if @budget < 0.0 { @reshuffle() }
+
   first = try first_outside(@sites, @support, @tolerance)
   (at, passed) = if @patience > 0 {
     @patience -= 1
+    @budget -= F64(first) / (F64(@sites.size) * most_passes_in_order(n))
     (first, first)
   } else {
+    @budget -= 1.0 / most_passes_for_farthest(n)
     (farthest_outside(first, @sites, @support), @sites.size - 1)
   }
 
@@ -112,12 +120,40 @@ fn Search.step(edit self) -> Size? {
   }
 
   // A site that was outside once is likely to be again, so it's looked at first from now on.
+  spec unmoved = @sites
   @sites[..at + 1].rotate_right(1)
-  prove every i, site in old @sites {
+  prove every i, site in unmoved {
     identical(@sites[if i == at { 0 } else if i < at { i + 1 } else { i }], site)
   }
 
   passed
+}
+
+// How many passes over the sites a whole budget buys, under each rule. A random order averages at
+// most about 2.5 * n in order, and 9 * n for the farthest, so it hardly ever runs out.
+fn most_passes_in_order(dimension: Int) -> F64 { 4.0 * (F64(dimension) + 2.0) }
+fn most_passes_for_farthest(dimension: Int) -> F64 { (F64(dimension) + 2.0).powi(2) }
+
+// Gives up on an order that may have been built against the seed. Going on to Gärtner's rule
+// wouldn't do, since sites can be placed so that it takes a hundred passes in 3D.
+fn Search.reshuffle(edit self) {
+  var rng = random.new(fingerprint<S, n>(@sites))
+  rng.shuffle(edit @sites)
+  @patience = most_admissions_in_order
+  @budget = F64.infinity()
+}
+
+// Returns a seed that changes with any site or its place, so that arranging the sites against it
+// just gives another one. With a weaker hash, one spare site could be chosen to steer it.
+fn fingerprint<S: Site<n>, n>(sites: [S]) -> u64 {
+  var hash = Sha256.new()
+  for site in sites {
+    (position, size) = site.alone()
+    for x in position { hash.add(x.bits().le_bytes()) }
+    hash.add(size.bits().le_bytes())
+  }
+
+  hash.digest().load_le64(0)
 }
 
 spec fn holds_all<S: Site<n>, n>(sites: [S], support: Support<S, n>, tolerance: Tolerance) -> Bool {

@@ -80,9 +80,9 @@ test "sites that tie don't keep replacing each other" {
   expect expected_looks(shell<3>(count, 0.0)) <= 1.25
 }
 
-test "an order that's slow for one seed is quick for the others" {
+test "an order that uses up one seed's budget is quick for the others" {
   hostile = arranged_against(777, line(1000))
-  expect looks_per_site(hostile, 777) >= 500.0
+  expect most_passes_in_order(1) <= looks_per_site(hostile, 777) <= 25.0
   expect expected_looks(hostile) <= 3.5
 }
 
@@ -90,7 +90,7 @@ test "an order that's slow for one seed is quick for the others" {
 test "the looks at each site don't grow even in an order that's built against the seed" {
   count = each(5000, 50_000)
   wanted = List.filled(count, [0.0]) + line(count)
-  expect looks_per_site(arranged_against(777, wanted), 777) <= 1100.0
+  expect looks_per_site(arranged_against(777, wanted), 777) <= 25.0
 }
 
 test "a step moves the site that it admits to the front, and keeps the others in order" {
@@ -115,6 +115,7 @@ test "a long search doesn't lose accuracy" {
   wanted = line(3000).map(position => [2.0 * position[0] - 1.0]) + [[1.0], [1.0 + 8e-15]]
   sites = sites_at(wanted)
   var state = PointSearch<1> { sites, support: PointSupport<1>.new(sites[0]), patience: sites.size }
+  state.budget = F64.infinity()
   while state.step() is not none {}
   expect state.support.size.sqrt().is_near(1.0 + 4e-15, 1e-15)
 }
@@ -159,6 +160,7 @@ test "the tolerance ends a cycle that rounding causes" {
     sites,
     support: PointSupport<2>.new(sites[0]),
     patience: each(0, 2000),
+    budget: F64.infinity(),
   }
 
   for _ in 0..1000 {
@@ -176,6 +178,7 @@ test "the tolerance ends a cycle that rounding causes" {
 test "a stall widens the tolerance slowly, and growth takes that back" {
   sites = sites_at(line(1000))
   var state = PointSearch<1> { sites, support: PointSupport<1>.new(sites[0]) }
+  state.budget = F64.infinity()
   state.largest_size = u64.max_value()  // No ball is larger, so every step stalls.
   while state.step() is not none {}
   expect least_tolerance < state.tolerance and F64(state.tolerance) * tolerance_unit <= 2e-14
@@ -230,11 +233,11 @@ test "balls that tie don't keep replacing each other" {
     <= 1.25
 }
 
-test "an order of balls that's slow for one seed is quick for the others, and linear for that one" {
+test "an order of balls that uses up one seed's budget is quick for the others" {
   count = each(5000, 20_000)
   wanted = (List.filled(count, [0.0]) + line(count)).map(centre => Ball { centre, radius: 0.5 })
   hostile = arranged_against(777, wanted)
-  expect 500.0 <= looks_to_finish(ball_search(hostile, 777)) <= 1100.0
+  expect most_passes_in_order(1) <= looks_to_finish(ball_search(hostile, 777)) <= 25.0
   expect expected_looks_at_balls(hostile) <= 3.5
 }
 
@@ -289,6 +292,48 @@ test "no order stalls a search by making it admit the farthest site each time" {
   expect_no_stall(wanted, each(42, 777), most_looks_in_space)
 }
 
+fn is_reshuffled<n>(positions: [[F64; n]], seed: Int) -> Bool {
+  var state = PointSearch<n>.new(sites_at(positions), seed)
+  while state.step() is not none {}
+  not state.budget.is_finite()
+}
+
+test "a usual order isn't shuffled again, even if the search runs out of patience" {
+  for seed in 0..100 {
+    expect not is_reshuffled(shell<3>(100, 1e-9), seed)
+    expect not is_reshuffled(shell<10>(1000, 1e-9), seed)
+  }
+
+  expect not is_reshuffled(shell<30>(3000, 1e-9), 1)
+}
+
+test "arranging the sites against the second shuffle just gives another one" {
+  wanted = sites_at(line(2000))
+  var order = List.filled_by(wanted.size, i => i)
+  var rng = random.new(fingerprint<PointSite<1>, 1>(wanted))
+  rng.shuffle(edit order)
+
+  var sites = copy wanted
+  for i, at in order { sites[at] = wanted[i] }
+
+  spent = PointSearch<1> { sites, support: PointSupport<1>.new(wanted[0]), budget: -1.0 }
+  expect looks_to_finish(spent) <= 6.0
+}
+
+test "the second shuffle depends on every number of every site" {
+  sites = ball_search(balls_reaching(shell<3>(5, 0.1), 0.5), 1).sites
+  var changed = copy sites
+  edit site = changed[each(0..5)]
+  axis = each(0..=3)
+  if axis < 3 {
+    site.position[axis] = site.position[axis].nextafter(2.0)
+  } else {
+    site.radius = site.radius.nextafter(2.0)
+  }
+
+  expect fingerprint<BallSite<3>, 3>(changed) != fingerprint<BallSite<3>, 3>(sites)
+}
+
 test "a search starts with the largest ball" (seed: Int) {
   items = List.filled_by(10, i => Ball { centre: [F64(i) / 10.0], radius: F64(i % 7) / 10.0 })
   expect ball_search(items, seed).support.indexes() == [6]
@@ -308,6 +353,9 @@ fn expect_no_drift<n>(seed: Int) {
     for axis, edit x in creeper.centre { x += step * (x - start.ball.centre[axis]) }
     wanted.push(creeper)
   }
+
+  // These make the budget large enough for the search to use up its patience in this order.
+  wanted.grow_by(30_000, start.boundary[0])
 
   found = balls.enclose_balls(arranged_against(seed, wanted), seed, item => item)
   grain = found.ball.centre.sum(x => x.abs() * F64.epsilon() + 1.5e-323)
