@@ -1,7 +1,7 @@
 # Notes
 
 ## Open questions about the spec
-- **What does rule 8 mean in single precision, if the ball that holds all the others isn't made of F32s?** It can't be given exactly, and rule 5 forbids refusing it. So it's rounded like any other answer, and is still the whole boundary. The rounded ball is then exact at each refit, so a parent still doesn't creep.
+There are none.
 
 ## Rules that must always hold
 1. Every point that I gave is inside the ball, and the ball holds every ball that I gave, by the package's own tests. That goes for a single-precision answer too, once it's turned back into an ordinary ball.
@@ -11,11 +11,13 @@
 5. Empty input, coordinates and radii that aren't finite, and negative radii are refused. Collinear, coplanar, coincident, overlapping, nested and touching items never are.
 6. Every call ends, the expected time is linear in the number of items, and no input overflows the stack.
 7. Knowing my seed doesn't let anyone stall a call by ordering my items. Any order of a million in 3D costs at most about ten times what a usual one does.
-8. If one of my balls holds all the others, the answer is exactly the first such ball, and it alone is the boundary. So refitting a parent with its unmoved children never makes it creep.
+8. If one of my balls holds all the others, the answer is exactly the first such ball, and it alone is the boundary. In single precision, one that isn't made of F32s is rounded like any other answer, and is still the whole boundary. So refitting a parent with its unmoved children never makes it creep.
 9. If one ball holds another, it contains every position that the other contains, with no tolerance. So a hit on a child is never a miss on its parent.
 10. A single-precision answer never has a NaN, an infinity or a negative radius.
 11. A single-precision answer has the ordinary answer's boundary or refusal, and the nearest F32s to its centre. If the ordinary ball is made of F32s, it's unchanged. The only other refusal is for a ball that's too large for F32s.
 12. A single-precision ball turns back into an ordinary ball with exactly the same numbers.
+13. Each margin that README.md gives is enough, wherever it says that it is. One is 1.000001 times a stored radius, for a test in F32s. Another is 1 + 1e-13 times an ancestor's radius, for it to hold a ball any number of levels down.
+14. With one version of the package, the same items in the same order with the same seed give the same bits.
 
 ## Other rules
 - The search is Welzl's in the form of Matoušek, Sharir and Welzl, since pinning points to the boundary by recursion goes wrong in floats. After 1,000 changes to the boundary it takes the farthest item each time, as Gärtner's does.
@@ -24,8 +26,8 @@
 - If several items are at fault, the refusal names the first. A ball that's both negative and not finite counts as not finite.
 - A radius of minus zero is 0.
 - A ball that touches another from inside usually isn't held by it, unless it's a point or they share a centre.
-- The dimension has to be at least 1.
+- The dimension has to be at least 1. It can be up to 2,000, as README.md says. The stack sets that limit, and the package doesn't check it.
 - If the margin in `holds` takes a radius past the largest F64, no answer could hold every item, so it's refused as an overflow.
-- That margin passes 1e-12 of the radius at about 9,000 dimensions. There rule 9 wins, and `holds` may say no to a ball that's inside by a little more than that.
+- That margin grows with the dimension, to 2.3e-13 of the radius at 2,000.
 - For rule 1, a single-precision radius is measured from the rounded centre, and is rounded up. So a lone point that isn't made of F32s gets a radius above 0, and a radius that needs even a little more than the largest F32 is refused.
 - A coordinate of the centre is too large for single precision only if it rounds to an infinity. One that's just past the largest F32 rounds down to it.
