@@ -94,7 +94,9 @@ It fails with a `BallRefusal`, which is `:no_balls`, `:not_finite(index)`, `:neg
 
 They fail with the same `Refusal` or `BallRefusal` as the ordinary call. If that has an answer, they fail with `TooLargeForF32` when a coordinate of the centre, or the radius, would be beyond about 3.4e38.
 
-`ball.to_ball()` turns any `BallF32`, including one that you've made, into a `Ball` with exactly the same numbers. Use that for `contains` and `holds`, and as an item of a parent. Those tests work in F64s, so a test of your own in F32s, such as a shader's, needs a margin for its own rounding.
+`ball.to_ball()` turns any `BallF32`, including one that you've made, into a `Ball` with exactly the same numbers. Use that for `contains` and `holds`, and as an item of a parent.
+
+Those tests work in F64s. A test of your own in F32s, such as a shader's, can find a point outside its own ball, so **multiply the stored radius by 1.000001** first. That's enough for points that are made of F32s, in up to 4 dimensions, if the radius is 0 or from 1e-18 to 1e18. Subtract the centre from the point, and then compare either the distance or its square, with `<=`.
 
 ## Accuracy and speed
 The radius is the smallest to within 1e-12 of its size. The centre is usually as close, but can be off by up to 1e-6 of the radius when extra points lie almost on the surface, since the last digits of the input then move it that far. On top of both comes rounding the centre to F64s, which shows if a tiny ball is far from the origin. The seed, the order and repeats change the ball only within those limits. If several sets of points fix the ball, as a square's two diagonals do, they may change which set you get. All of this goes for balls too, whose radius may be off by another 1e-323.
@@ -168,6 +170,7 @@ The search's centre has to be finite, or the call panics. No input is known to c
 - The seed decides the order, and no order stalls a call, even if it's built against the seed. The tests draw such orders in up to 10 dimensions, and in 3D allow 45 looks at each item. test/known_seed.stet gives each call a million items in one, and allows ten times the usual time.
 - For points, a cycle that's caused by rounding ends within a few dozen steps. The proof that the search ends allows far more.
 - A single-precision radius is as close to the ordinary one as is said above, its boundary touches the surface up to rounding, and a parent that's refitted doesn't creep.
+- The margin of 1.000001 is enough for a test in F32s. It adds about 30 roundings' worth to the squared radius, and such a test loses at most about 10. tests/shader.tests tries it over the whole range, with and without the tiniest floats being flushed to zero.
 - For input beyond 1e24, `TooLargeForF32` is the answer only when no ball of F32s at the rounded centre would do.
 
 tests/ checks the first five against models in exact arithmetic, on degenerate and nearly degenerate points and balls in up to 10 dimensions, at sizes from 1e-322 to the largest F64. welzl.tests and test/hostile_order.stet check the accuracy on up to 260,000 points, and 1,500 creeping balls, that are ordered against the seed. tests/f32_rules.tests checks single precision against the ordinary answer, on the same kinds of input, over the whole range of F32s and past both its ends.
