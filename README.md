@@ -90,6 +90,8 @@ It fails with a `BallRefusal`, which is `:no_balls`, `:not_finite(index)`, `:neg
 
 `parent.holds(child)` says whether the distance between the centres, plus the child's radius, is at most the parent's. If it's true, the parent `contains` every position that the child does, with no tolerance. That takes a margin of (n + 16) × 1.1e-16 of the radius, and one of the tiniest F64s, so a child that only just fits may get a no. There's no margin if the centres are the same, when it compares the radii, or if the child's radius is 0, when it agrees with `contains`. It's false if either ball would be refused as an item.
 
+In a tree, **test a child against its own parent.** A root can hold a parent that holds a leaf, and yet say no to that leaf. An ancestor any number of levels up does hold it once the ancestor's radius is multiplied by 1 + 1e-13, in F64s. That goes for up to 500 dimensions, if the ancestor's radius is from 1e-300 to 1e308. A hit needs no margin at any level: every ancestor `contains` each position that the leaf does.
+
 `enclose_f32` and `enclose_balls_f32` take the same arguments as `enclose` and `enclose_balls`, and return the same boundary. Their `ball` is a `BallF32`, whose `centre` and `radius` are F32s. Each coordinate is the nearest F32 to the ordinary one, with ties to even. The radius is measured from that centre and rounded up, so every item is still inside, which it may not be if you convert the numbers yourself. An ordinary answer that's all F32s is unchanged, so a parent that's refitted along with its unmoved children still doesn't creep.
 
 They fail with the same `Refusal` or `BallRefusal` as the ordinary call. If that has an answer, they fail with `TooLargeForF32` when a coordinate of the centre, or the radius, would be beyond about 3.4e38.
@@ -162,10 +164,11 @@ The search's centre has to be finite, or the call panics. No input is known to c
 ## What's only tested
 - The ball is the smallest, within the limits above, whatever the seed, order and repeats.
 - The boundary touches the surface and gives the same ball.
-- `contains` measures distance correctly, to within 2e-15 of its size, or the gap between the tiniest F64s.
+- In up to 10 dimensions, `contains` measures distance correctly, to within 2e-15 of its size, or the gap between the tiniest F64s.
 - Finite points beyond 1e50, and balls beyond 1e25, get a ball unless its radius overflows.
-- `holds` is right to within 1e-14 of the radius, or a few of the tiniest F64s.
+- In as many, `holds` is right to within 1e-14 of the radius, or a few of the tiniest F64s.
 - A hit on a child is a hit on any parent that holds it. The prover can't follow the triangle inequality through rounding, so tests/holds.tests tries the tightest parents and the farthest hits, at all sizes and in up to 40 dimensions.
+- The margin of 1 + 1e-13 is enough for an ancestor. Each parent really does hold its child, so rounding doesn't add up from level to level, and the one test at the end needs at most (3n / 4 + 12) × 2.2e-16. tests/holds.tests tries the tightest chains, of 100 levels in up to 3 dimensions and 6 in 500.
 - The expected time is linear. The tests count how often the search looks at each item, from 100 items to 10,000, and on average that stays under 8 times in 3D and 19 in 10 dimensions. test/million.stet and test/million_balls.stet run a million against a time limit.
 - The seed decides the order, and no order stalls a call, even if it's built against the seed. The tests draw such orders in up to 10 dimensions, and in 3D allow 45 looks at each item. test/known_seed.stet gives each call a million items in one, and allows ten times the usual time.
 - For points, a cycle that's caused by rounding ends within a few dozen steps. The proof that the search ends allows far more.

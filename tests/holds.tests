@@ -1,4 +1,4 @@
-// Holds `Ball.holds` to the distance between the centres, and to rule 9 in NOTES.md.
+// Holds `Ball.holds` to the distance between the centres, and to rules 9 and 13 in NOTES.md.
 
 import balls { Ball }
 import random { Rng }
@@ -134,4 +134,52 @@ test "balls with one centre compare their radii, and a point is held if it's con
     centre: position,
     radius: 0.0,
   })) == least_radius(radius => Ball { ..ball, radius }.contains(position))
+}
+
+fn with_margin<n>(ancestor: Ball<n>) -> Ball<n> {
+  Ball { ..ancestor, radius: ancestor.radius * (1.0 + 1e-13) }
+}
+
+test "a root that doesn't hold a leaf does with the margin" {
+  leaves = [disc(0.0, 0.0, 1.0), disc(1.0, 2.0, 1.0)]
+  parent = balls.enclose_balls(leaves, 42, item => item).ball
+  root = balls.enclose_balls([parent, disc(135.0, 270.0, 1.0)], 42, item => item).ball
+  expect root.radius.is_near(151.934588, 1e-6)
+  expect leaves.all(leaf => parent.holds(leaf)) and root.holds(parent)
+  expect not root.holds(leaves[0])
+
+  expect leaves.all(leaf => with_margin(root).holds(leaf))
+  expect not with_margin(root).holds(disc(-0.001, 0.0, 1.0))
+}
+
+// The centres are in line, and each ball is as small as its test allows, so they all touch at the
+// hit and only rounding decides. Rounding adds up fastest if the line is a diagonal.
+fn expect_ancestors_hold<n>(seed: Int, levels: Int) {
+  var rng = random.new(seed)
+  exponent = min(any_exponent(edit rng), 1000)
+  hit = any_ball<n>(edit rng, exponent).centre
+  var way = [1.0; n]
+  if rng.chance(0.5) {
+    for edit x in way { x = rng.normal() }
+  }
+
+  var family: List<Ball<n>> = [Ball { centre: hit, radius: 0.0 }]
+  for _ in 0..levels {
+    child = family[family.size - 1]
+    length = rng.float().ldexp(exponent - rng.below(60))
+    var centre = copy child.centre
+    for axis in 0..n { centre[axis] += length * way[axis] }
+
+    parent = Ball { centre, radius: least_radius(radius => Ball { centre, radius }.holds(child)) }
+    expect parent.contains(hit)
+    if parent.radius >= 1e-300 { expect family.all(below => with_margin(parent).holds(below)) }
+    family.push(parent)
+  }
+}
+
+test "at any level, an ancestor holds a ball with the margin, and a hit needs none" (seed: Int) {
+  expect_ancestors_hold<1>(seed, 100)
+  expect_ancestors_hold<2>(seed, 100)
+  expect_ancestors_hold<3>(seed, 100)
+  expect_ancestors_hold<500>(seed, 6)
 }
