@@ -103,6 +103,8 @@ Those tests work in F64s. A test of your own in F32s, such as a shader's, can fi
 ## Accuracy and speed
 The radius is the smallest to within 1e-12 of its size. The centre is usually as close, but can be off by up to 1e-6 of the radius when extra points lie almost on the surface, since the last digits of the input then move it that far. On top of both comes rounding the centre to F64s, which shows if a tiny ball is far from the origin. The seed, the order and repeats change the ball only within those limits. If several sets of points fix the ball, as a square's two diagonals do, they may change which set you get. All of this goes for balls too, whose radius may be off by another 1e-323.
 
+With one version of the package, **the same items in the same order with the same seed give the same bits,** and the same boundary. Otherwise the ordinary answer may change within the limits above, so a stored float may round the other way, as the middle of a box often does. A coordinate that's tiny beside the radius may change in more digits. So for files that are hashed or compared, fix the seed and the order.
+
 The expected time is linear in the number of points, and grows with the dimension. On one core, ten points in 3D took about 1 µs, a million took 40 to 100 ms, and a million in 10 dimensions took up to 0.5 s. It works on two copies of the coordinates, and doesn't recurse.
 
 Balls take up to about three times as long as points, and one more copy. A million in 3D took 160 ms, and in 10 dimensions 0.7 s.
@@ -171,6 +173,7 @@ The search's centre has to be finite, or the call panics. No input is known to c
 - The margin of 1 + 1e-13 is enough for an ancestor. Each parent really does hold its child, so rounding doesn't add up from level to level, and the one test at the end needs at most (3n / 4 + 12) × 2.2e-16. tests/holds.tests tries the tightest chains, of 100 levels in up to 3 dimensions and 6 in 500.
 - The expected time is linear. The tests count how often the search looks at each item, from 100 items to 10,000, and on average that stays under 8 times in 3D and 19 in 10 dimensions. test/million.stet and test/million_balls.stet run a million against a time limit.
 - The seed decides the order, and no order stalls a call, even if it's built against the seed. The tests draw such orders in up to 10 dimensions, and in 3D allow 45 looks at each item. test/known_seed.stet gives each call a million items in one, and allows ten times the usual time.
+- The same items, order and seed give the same bits, even if the search shuffles them again.
 - For points, a cycle that's caused by rounding ends within a few dozen steps. The proof that the search ends allows far more.
 - A single-precision radius is as close to the ordinary one as is said above, its boundary touches the surface up to rounding, and a parent that's refitted doesn't creep.
 - The margin of 1.000001 is enough for a test in F32s. It adds about 30 roundings' worth to the squared radius, and such a test loses at most about 10. tests/shader.tests tries it over the whole range, with and without the tiniest floats being flushed to zero.
