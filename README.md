@@ -92,7 +92,7 @@ It fails with a `BallRefusal`, which is `:no_balls`, `:not_finite(index)`, `:neg
 
 In a tree, **test a child against its own parent.** A root can hold a parent that holds a leaf, and yet say no to that leaf. An ancestor any number of levels up does hold it once the ancestor's radius is multiplied by 1 + 1e-13, in F64s. That goes for up to 500 dimensions, if the ancestor's radius is from 1e-300 to 1e308. A hit needs no margin at any level: every ancestor `contains` each position that the leaf does.
 
-`enclose_f32` and `enclose_balls_f32` take the same arguments as `enclose` and `enclose_balls`, and return the same boundary. Their `ball` is a `BallF32`, whose `centre` and `radius` are F32s. Each coordinate is the nearest F32 to the ordinary one, with ties to even. The radius is measured from that centre and rounded up, so every item is still inside, which it may not be if you convert the numbers yourself. An ordinary answer that's all F32s is unchanged, so a parent that's refitted along with its unmoved children still doesn't creep.
+`enclose_f32` and `enclose_balls_f32` take the same arguments as `enclose` and `enclose_balls`, and return the same boundary. Their `ball` is a `BallF32`, whose `centre` and `radius` are F32s. Each coordinate is the nearest F32 to the ordinary one, with ties to even. The radius is measured from that centre and rounded up, so every item is still inside, which it may not be if you convert the numbers yourself. An item that holds all the others is rounded like any other answer, and is still the whole boundary. An ordinary answer that's all F32s is unchanged, so a parent that's refitted along with its unmoved children still doesn't creep.
 
 They fail with the same `Refusal` or `BallRefusal` as the ordinary call. If that has an answer, they fail with `TooLargeForF32` when a coordinate of the centre, or the radius, would be beyond about 3.4e38.
 

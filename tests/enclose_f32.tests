@@ -132,6 +132,17 @@ test "any other item that holds the rest is rounded once, and then doesn't creep
   expect again.ball == found.ball and again.boundary_indexes == [2]
 }
 
+test "a holder that's rounded is the whole boundary, until its answer is added" (seed: Int) {
+  children = [disc(1.0, 1.0, 1.0), disc(0.1, 0.0, 5.0)]
+  found = around_balls(children, seed)
+  parent = found.ball.to_ball()
+  expect parent.centre == [0.100000001490116119384765625, 0.0] and 5.0 < parent.radius <= 5.000002
+  expect found.boundary_indexes == [1]
+
+  again = around_balls(children[..] + [parent], seed)
+  expect again.ball == found.ball and again.boundary_indexes == [2]
+}
+
 test "a zero keeps its sign in the centre, and has none in the radius" {
   ball = around_balls([disc(-0.0, 0.0, -0.0)]).ball
   expect ball.centre.map(x => x.bits()) == [1 << 31, 0] and ball.radius.bits() == 0
