@@ -26,7 +26,7 @@ There are none.
 - If several items are at fault, the refusal names the first. A ball that's both negative and not finite counts as not finite.
 - A radius of minus zero is 0.
 - A ball that touches another from inside usually isn't held by it, unless it's a point or they share a centre.
-- The dimension has to be at least 1. It can be up to 2,000, as README.md says. The stack sets that limit, and the package doesn't check it.
+- The dimension has to be at least 1. It can be up to 2,000, or 1,400 in code that isn't optimized. The stack sets that limit, and the package doesn't check it.
 - If the margin in `holds` takes a radius past the largest F64, no answer could hold every item, so it's refused as an overflow.
 - That margin grows with the dimension, to 2.3e-13 of the radius at 2,000.
 - For rule 1, a single-precision radius is measured from the rounded centre, and is rounded up. So a lone point that isn't made of F32s gets a radius above 0, and a radius that needs even a little more than the largest F32 is refused.

@@ -103,3 +103,11 @@ test "a point may borrow its data" {
   words: List<Str> = "a line of borrowed words".words().list()
   expect enclose(words, 1, word => [F64(word.size)]).boundary == ["a", "borrowed"]
 }
+
+test "code that isn't optimized runs in 1,400 dimensions" {
+  points: List<[F64; 1400]> = [[0.0; 1400], [1.0; 1400]]
+  expect around(points).boundary_indexes == [0, 1]
+
+  found = enclose_balls(points, 1, centre => Ball { centre, radius: 1.0 })
+  expect found.ball.radius.is_near(F64(350.0).sqrt() + 1.0, 2e-11)
+}
