@@ -170,7 +170,7 @@ The search's centre has to be finite, or the call panics. No input is known to c
 - The boundary touches the surface and gives the same ball.
 - In up to 10 dimensions, `contains` measures distance correctly, to within 2e-15 of its size, or the gap between the tiniest F64s.
 - Finite points beyond 1e50, and balls beyond 1e25, get a ball unless its radius overflows.
-- In as many, `holds` is right to within 1e-14 of the radius, or a few of the tiniest F64s.
+- In up to 10 dimensions, `holds` is right to within 1e-14 of the radius, or a few of the tiniest F64s.
 - A hit on a child is a hit on any parent that holds it. The prover can't follow the triangle inequality through rounding, so tests/holds.tests tries the tightest parents and the farthest hits, at all sizes and in up to 40 dimensions.
 - The margin of 1 + 1e-13 is enough for an ancestor. Each parent really does hold its child, so rounding doesn't add up from level to level, and the one test at the end needs at most (3n / 4 + 12) × 2.2e-16. tests/holds.tests tries the tightest chains, of 100 levels in up to 3 dimensions and 6 in 500.
 - The expected time is linear. The tests count how often the search looks at each item, from 100 items to 10,000, and on average that stays under 8 times in 3D and 19 in 10 dimensions. test/million.stet and test/million_balls.stet run a million against a time limit.
