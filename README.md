@@ -179,7 +179,7 @@ The search's centre has to be finite, or the call panics. No input is known to c
 - For points, a cycle that's caused by rounding ends within a few dozen steps. The proof that the search ends allows far more.
 - A single-precision radius is as close to the ordinary one as is said above, its boundary touches the surface up to rounding, and a parent that's refitted doesn't creep.
 - The margin of 1.000001 is enough for a test in F32s. It adds about 30 roundings' worth to the squared radius, and such a test loses at most about 10. tests/shader.tests tries it over the whole range, with and without the tiniest floats being flushed to zero.
-- The limits on the dimension, for native code. test/most_dimensions.stet makes each call in 2,000.
+- The limits on the dimension, for native code. test/most_dimensions.sh makes each call in 2,000.
 - For input beyond 1e24, `TooLargeForF32` is the answer only when no ball of F32s at the rounded centre would do.
 
 tests/ checks the first five against models in exact arithmetic, on degenerate and nearly degenerate points and balls in up to 10 dimensions, at sizes from 1e-322 to the largest F64. welzl.tests and test/hostile_order.stet check the accuracy on up to 260,000 points, and 1,500 creeping balls, that are ordered against the seed. tests/f32_rules.tests checks single precision against the ordinary answer, on the same kinds of input, over the whole range of F32s and past both its ends.

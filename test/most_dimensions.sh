@@ -1,6 +1,13 @@
-// Each call has to build and run in the most dimensions that README.md allows. This is a script
-// because a test isn't optimized, and so needs more stack.
+#!/bin/sh
+# Each call has to build and run in the most dimensions that README.md allows. That takes
+# `stet build`, since tests and .stet scripts aren't optimized, and so need more stack.
+set -e
 
+folder=tmp/most_dimensions
+mkdir -p $folder
+trap 'rm -r $folder' EXIT
+
+cat > $folder/main.stet <<'END'
 import balls { Ball }
 
 const n = 2000
@@ -30,3 +37,7 @@ fn main() {
   d = balls.enclose_balls_f32(items, 42, item => item)
   check("enclose_balls_f32", F64(d.ball.radius), d.boundary_indexes, 23.36068, 7e-6)
 }
+END
+
+stet build $folder/main.stet -o $folder/main
+$folder/main
