@@ -1,4 +1,3 @@
-import arrays
 import math { tau }
 import ./ball_site { BallSite }
 import ./balls { Ball }
@@ -8,6 +7,7 @@ import ./tests/awkward_balls { awkward_balls }
 import ./tests/exact
 import ./tests/exact_balls
 import ./tests/slow_for_farthest { slow_for_farthest }
+import ./vector { add_scaled, subtract }
 
 type PointSearch<n> = Search<PointSite<n>, n>
 type PointSupport<n> = Support<PointSite<n>, n>
@@ -285,7 +285,7 @@ test "no order stalls a search by making it admit the farthest site each time" {
   (start, next) = (slow_for_farthest[0], slow_for_farthest[1])
   lead_in = List.filled_by(most_admissions_in_order + 1, i => {
     share = 1e-6 * F64(most_admissions_in_order - i)
-    arrays.map([0, 1, 2], axis => start[axis] + share * (next[axis] - start[axis]))
+    add_scaled(start, share, subtract(next, start))
   })
 
   wanted = lead_in + List.filled(200_000, start) + slow_for_farthest
