@@ -62,7 +62,7 @@ pub fn rounded_up(length: F64) -> F32? {
   if F64(near) >= length { return near }
 
   // This outweighs the rounding that follows. `nextafter` would sometimes be one F32 closer, but
-  // the prover can't follow it, and rule 1 rests on this.
+  // the prover can't follow it, and the proof that every item stays inside rests on this.
   padded = length * (1.0 + F64(F32.epsilon())) + 2e-45
   if padded < largest { F32(padded) } else { F32.max_value() }
 }

@@ -1,8 +1,10 @@
 // Welzl's algorithm with his move-to-front rule, in the form of Matoušek, Sharir and Welzl. That
-// keeps the boundary from one ball to the next, and doesn't pin points to it, so a loop does the
-// work of the recursion. A search that runs long finishes by Gärtner's rule, which is to admit the
-// farthest site. One that runs longer than chance would explain is shuffled again, in a way that
-// whoever chose the order can't foresee.
+// keeps the boundary from one ball to the next, so a loop does the work of the recursion. It
+// doesn't pin points to the boundary, which goes wrong in floats.
+//
+// A search that runs long finishes by Gärtner's rule, which is to admit the farthest site. One that
+// runs longer than chance would explain is shuffled again, in a way that whoever chose the order
+// can't foresee.
 
 import random
 import sha256 { Sha256 }

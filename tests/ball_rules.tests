@@ -36,8 +36,9 @@ pub fn expect_near<n>(ball: Ball<n>, centre: [F64], radius: F64) {
   expect distance(ball.centre, centre) <= centre_error(ball)
 }
 
-// On top of what points are allowed, rule 9 costs one of the tiniest floats. Another goes where the
-// centre's offset from the middle of the frame is rounded to them, and then the centre is rounded.
+// On top of what points are allowed, the margin in `holds` costs one of the tiniest floats. Another
+// goes where the centre's offset from the middle of the frame is rounded to them, and then the
+// centre is rounded.
 fn radius_error<n>(ball: Ball<n>) -> F64 { rules.radius_error(ball) + 1e-323 }
 
 fn clearance<n>(item: Ball<n>, ball: Ball<n>) -> F64 {

@@ -1,4 +1,5 @@
-// Holds `Ball.holds` to the distance between the centres, and to rules 9 and 13 in NOTES.md.
+// Checks `Ball.holds` against the distance between the centres. Also checks that a hit on a child
+// is a hit on its parent, and that README.md's margin for an ancestor is enough.
 
 import balls { Ball }
 import random { Rng }

@@ -1,4 +1,4 @@
-// Holds README.md's margin for a test in F32s, such as a shader's, to rule 13 in NOTES.md.
+// Checks that README.md's margin for a test in F32s, such as a shader's, is enough.
 
 import balls { BallF32, enclose_f32 }
 import random { Rng }
