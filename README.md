@@ -173,7 +173,7 @@ The search's centre has to be finite, or the call panics. No input is known to c
 - In up to 10 dimensions, `holds` is right to within 1e-14 of the radius, or a few of the tiniest F64s.
 - A hit on a child is a hit on any parent that holds it. The prover can't follow the triangle inequality through rounding, so tests/holds.tests tries the tightest parents and the farthest hits, at all sizes and in up to 40 dimensions.
 - The margin of 1 + 1e-13 is enough for an ancestor. Each parent really does hold its child, so rounding doesn't add up from level to level, and the one test at the end needs at most (3n / 4 + 12) × 2.2e-16. tests/holds.tests tries the tightest chains, of 100 levels in up to 3 dimensions and 6 in 500.
-- The expected time is linear. The tests count how often the search looks at each item, from 100 items to 10,000, and on average that stays under 8 times in 3D and 19 in 10 dimensions. test/million.stet and test/million_balls.stet run a million against a time limit.
+- The expected time is linear. The tests count how often the search looks at each item, from 100 items to 10,000, and on average that stays under 8 times in 3D and 19 in 10 dimensions. test/million_points.stet and test/million_balls.stet run a million against a time limit.
 - The seed decides the order, and no order stalls a call, even if it's built against the seed. The tests draw such orders in up to 10 dimensions, and in 3D allow 45 looks at each item. test/known_seed.stet gives each call a million items in one, and allows ten times the usual time.
 - The same items, order and seed give the same bits, even if the search shuffles them again.
 - For points, a cycle that's caused by rounding ends within a few dozen steps. The proof that the search ends allows far more.

@@ -1,42 +1,42 @@
 // A generic function is proved for the types and closures that it's called with, so this file calls
 // each of the package's searches in each way that README.md names. The package's users can't import
-// it.
+// it. Each function is named for its kind of item, with `_f32` for single precision.
 
 import ./balls { Ball, Enclosure, EnclosureF32 }
 import ./balls { enclose, enclose_balls, enclose_balls_f32, enclose_f32 }
 
-pub fn in_1_dimension(points: [[F64; 1]], seed: i128) -> Enclosure<[F64; 1], 1> {
+pub fn points_in_1d(points: [[F64; 1]], seed: i128) -> Enclosure<[F64; 1], 1> {
   enclose(points, seed, point => point)
 }
 
-pub fn in_2_dimensions(points: [[F64; 2]], seed: i128) -> Enclosure<[F64; 2], 2> {
+pub fn points_in_2d(points: [[F64; 2]], seed: i128) -> Enclosure<[F64; 2], 2> {
   enclose(points, seed, point => point)
 }
 
-pub fn in_3_dimensions(points: [[F64; 3]], seed: i128) -> Enclosure<[F64; 3], 3> {
+pub fn points_in_3d(points: [[F64; 3]], seed: i128) -> Enclosure<[F64; 3], 3> {
   enclose(points, seed, point => point)
 }
 
-pub fn in_4_dimensions(points: [[F64; 4]], seed: i128) -> Enclosure<[F64; 4], 4> {
+pub fn points_in_4d(points: [[F64; 4]], seed: i128) -> Enclosure<[F64; 4], 4> {
   enclose(points, seed, point => point)
 }
 
 // A record that holds other data beside any coordinates at all.
 pub data Labelled<n> { label: Text, position: [F64; n] }
 
-pub fn labelled_in_1(points: [Labelled<1>], seed: i128) -> Enclosure<Labelled<1>, 1> {
+pub fn labelled_in_1d(points: [Labelled<1>], seed: i128) -> Enclosure<Labelled<1>, 1> {
   enclose(points, seed, point => point.position)
 }
 
-pub fn labelled_in_2(points: [Labelled<2>], seed: i128) -> Enclosure<Labelled<2>, 2> {
+pub fn labelled_in_2d(points: [Labelled<2>], seed: i128) -> Enclosure<Labelled<2>, 2> {
   enclose(points, seed, point => point.position)
 }
 
-pub fn labelled_in_3(points: [Labelled<3>], seed: i128) -> Enclosure<Labelled<3>, 3> {
+pub fn labelled_in_3d(points: [Labelled<3>], seed: i128) -> Enclosure<Labelled<3>, 3> {
   enclose(points, seed, point => point.position)
 }
 
-pub fn labelled_in_4(points: [Labelled<4>], seed: i128) -> Enclosure<Labelled<4>, 4> {
+pub fn labelled_in_4d(points: [Labelled<4>], seed: i128) -> Enclosure<Labelled<4>, 4> {
   enclose(points, seed, point => point.position)
 }
 
@@ -57,19 +57,19 @@ pub fn looked_up(ids: [u16], rows: [[F64; 3]], seed: i128) -> Enclosure<u16, 3> 
   enclose(ids, seed, id => rows.get(id) else [0.0; 3])
 }
 
-pub fn balls_in_1_dimension(items: [Ball<1>], seed: i128) -> Enclosure<Ball<1>, 1> {
+pub fn balls_in_1d(items: [Ball<1>], seed: i128) -> Enclosure<Ball<1>, 1> {
   enclose_balls(items, seed, item => item)
 }
 
-pub fn balls_in_2_dimensions(items: [Ball<2>], seed: i128) -> Enclosure<Ball<2>, 2> {
+pub fn balls_in_2d(items: [Ball<2>], seed: i128) -> Enclosure<Ball<2>, 2> {
   enclose_balls(items, seed, item => item)
 }
 
-pub fn balls_in_3_dimensions(items: [Ball<3>], seed: i128) -> Enclosure<Ball<3>, 3> {
+pub fn balls_in_3d(items: [Ball<3>], seed: i128) -> Enclosure<Ball<3>, 3> {
   enclose_balls(items, seed, item => item)
 }
 
-pub fn balls_in_4_dimensions(items: [Ball<4>], seed: i128) -> Enclosure<Ball<4>, 4> {
+pub fn balls_in_4d(items: [Ball<4>], seed: i128) -> Enclosure<Ball<4>, 4> {
   enclose_balls(items, seed, item => item)
 }
 
@@ -85,19 +85,19 @@ pub fn wide_towns(items: [WideTown], seed: i128) -> Enclosure<WideTown, 2> {
   enclose_balls(items, seed, town => Ball { centre: [town.east, town.north], radius: town.extent })
 }
 
-pub fn f32_in_1(points: [[F64; 1]], seed: i128) -> EnclosureF32<[F64; 1], 1> {
+pub fn points_in_1d_f32(points: [[F64; 1]], seed: i128) -> EnclosureF32<[F64; 1], 1> {
   enclose_f32(points, seed, point => point)
 }
 
-pub fn f32_in_2(points: [[F64; 2]], seed: i128) -> EnclosureF32<[F64; 2], 2> {
+pub fn points_in_2d_f32(points: [[F64; 2]], seed: i128) -> EnclosureF32<[F64; 2], 2> {
   enclose_f32(points, seed, point => point)
 }
 
-pub fn f32_in_3(points: [[F64; 3]], seed: i128) -> EnclosureF32<[F64; 3], 3> {
+pub fn points_in_3d_f32(points: [[F64; 3]], seed: i128) -> EnclosureF32<[F64; 3], 3> {
   enclose_f32(points, seed, point => point)
 }
 
-pub fn f32_in_4(points: [[F64; 4]], seed: i128) -> EnclosureF32<[F64; 4], 4> {
+pub fn points_in_4d_f32(points: [[F64; 4]], seed: i128) -> EnclosureF32<[F64; 4], 4> {
   enclose_f32(points, seed, point => point)
 }
 
@@ -105,19 +105,19 @@ pub fn vertices_f32(points: [Vertex], seed: i128) -> EnclosureF32<Vertex, 3> {
   enclose_f32(points, seed, vertex => [F64(vertex.x), F64(vertex.y), F64(vertex.z)])
 }
 
-pub fn balls_f32_in_1(items: [Ball<1>], seed: i128) -> EnclosureF32<Ball<1>, 1> {
+pub fn balls_in_1d_f32(items: [Ball<1>], seed: i128) -> EnclosureF32<Ball<1>, 1> {
   enclose_balls_f32(items, seed, item => item)
 }
 
-pub fn balls_f32_in_2(items: [Ball<2>], seed: i128) -> EnclosureF32<Ball<2>, 2> {
+pub fn balls_in_2d_f32(items: [Ball<2>], seed: i128) -> EnclosureF32<Ball<2>, 2> {
   enclose_balls_f32(items, seed, item => item)
 }
 
-pub fn balls_f32_in_3(items: [Ball<3>], seed: i128) -> EnclosureF32<Ball<3>, 3> {
+pub fn balls_in_3d_f32(items: [Ball<3>], seed: i128) -> EnclosureF32<Ball<3>, 3> {
   enclose_balls_f32(items, seed, item => item)
 }
 
-pub fn balls_f32_in_4(items: [Ball<4>], seed: i128) -> EnclosureF32<Ball<4>, 4> {
+pub fn balls_in_4d_f32(items: [Ball<4>], seed: i128) -> EnclosureF32<Ball<4>, 4> {
   enclose_balls_f32(items, seed, item => item)
 }
 

@@ -2,9 +2,9 @@ import math { tau }
 import ./ball_site { BallSite }
 import ./balls { Ball }
 import ./point_site { PointSite }
-import ./tests/awkward { small }
+import ./tests/awkward_points { small }
 import ./tests/awkward_balls { awkward_balls }
-import ./tests/exact
+import ./tests/exact_points
 import ./tests/exact_balls
 import ./tests/slow_for_farthest { slow_for_farthest }
 import ./vector { add_scaled, subtract }
@@ -142,7 +142,7 @@ fn creeping_triangle(edit rng: random.Rng, count: Size) -> List<[F64; 2]> {
 test "rounding doesn't add up, whatever order the points come in" (seed: Int) {
   var rng = random.new(seed)
   wanted = creeping_triangle(edit rng, 30_000)
-  smallest = exact.smallest_ball(wanted[..3] + [wanted[wanted.size - 1]]).radius
+  smallest = exact_points.smallest_ball(wanted[..3] + [wanted[wanted.size - 1]]).radius
 
   found = balls.enclose(arranged_against(seed, wanted), seed, point => point).ball.radius
   expect found.is_near(smallest, 1e-13 * smallest)

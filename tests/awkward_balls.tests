@@ -3,9 +3,9 @@
 
 import balls { Ball }
 import random { Rng }
-import ./awkward { awkward_points, small }
+import ./awkward_points { awkward_points, small }
 import ./ball_rules { checked_holder, expect_near }
-import ./rules { distance }
+import ./point_rules { distance }
 
 type Sizes = points | equal | any_size | tiny | nearly_whole | two_sizes | mixed
 

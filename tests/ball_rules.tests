@@ -2,7 +2,7 @@
 
 import balls { Ball, enclose_balls }
 import ./exact_balls { smallest_around }
-import ./rules { centre_error, distance }
+import ./point_rules { centre_error, distance }
 
 // Checks every rule that's about one call, and returns the ball.
 pub fn checked_holder<n>(items: [Ball<n>], seed: Int) -> Ball<n> {
@@ -39,7 +39,7 @@ pub fn expect_near<n>(ball: Ball<n>, centre: [F64], radius: F64) {
 // On top of what points are allowed, the margin in `holds` costs one of the tiniest floats. Another
 // goes where the centre's offset from the middle of the frame is rounded to them, and then the
 // centre is rounded.
-fn radius_error<n>(ball: Ball<n>) -> F64 { rules.radius_error(ball) + 1e-323 }
+fn radius_error<n>(ball: Ball<n>) -> F64 { point_rules.radius_error(ball) + 1e-323 }
 
 fn clearance<n>(item: Ball<n>, ball: Ball<n>) -> F64 {
   ball.radius - item.radius - distance(item.centre, ball.centre)

@@ -1,10 +1,28 @@
-// The claims on `enclose` measure distance as `contains` does, so a slip there would leave them all
-// true. This holds it to the exact model.
+// Checks `Ball.contains` on examples, and against the exact model.
 
 import balls { Ball }
 import random
-import ./exact
+import ./exact_points
 
+test "a ball contains its inside and its surface, and nothing beyond" {
+  disc = Ball<2> { centre: [1.0, 1.0], radius: 5.0 }
+  expect disc.contains([1.0, 1.0]) and disc.contains([4.0, 5.0]) and disc.contains([-4.0, 1.0])
+  expect not disc.contains([4.0, 5.000000000000002]) and not disc.contains([5.0, 5.0])
+}
+
+test "containment holds up where squares overflow or underflow" {
+  unit = each(1e-320, 1e-200, 1e-160, 1e160, 1e307)
+  disc = Ball<2> { centre: [0.0, 0.0], radius: 5.0 * unit }
+  expect disc.contains([3.0 * unit, 3.9 * unit]) and not disc.contains([3.0 * unit, 4.1 * unit])
+}
+
+test "no ball contains a position that isn't finite" {
+  bad = each(F64.nan(), F64.infinity(), -F64.infinity())
+  expect not Ball<2> { centre: [0.0, 0.0], radius: F64.max_value() }.contains([0.0, bad])
+}
+
+// The claims on `enclose` measure distance as `contains` does, so a slip there would leave them all
+// true.
 fn expect_true_surface<n>(seed: Int) {
   var rng = random.new(seed)
   for _ in 0..20 {
@@ -17,7 +35,7 @@ fn expect_true_surface<n>(seed: Int) {
       position[axis] = rng.normal().ldexp(exponent - drop)
     }
 
-    distance = 2.0 * exact.smallest_ball([centre, position]).radius
+    distance = 2.0 * exact_points.smallest_ball([centre, position]).radius
     margin = 2e-15 * distance + 1e-323
     expect Ball { centre, radius: distance + margin }.contains(position)
     expect not Ball { centre, radius: distance - margin }.contains(position)

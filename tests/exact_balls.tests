@@ -4,7 +4,7 @@
 
 import balls { Ball }
 import big { Integer }
-import ./exact { ExactBall, Vector, dot, minus, ratio, solve, times, whole }
+import ./exact_arithmetic { ExactBall, Vector, dot, minus, ratio, solve, times, whole }
 
 type Item { centre: Vector, radius: Integer }
 

@@ -4,9 +4,9 @@
 import balls { Ball, BallF32, Enclosure, EnclosureF32, TooLargeForF32 }
 import balls { enclose, enclose_balls, enclose_balls_f32, enclose_f32 }
 import random { Rng }
-import ./awkward { awkward_points, small }
+import ./awkward_points { awkward_points, small }
 import ./awkward_balls { awkward_balls }
-import ./rules { distance }
+import ./point_rules { distance }
 
 const largest = F64(F32.max_value())
 
@@ -36,7 +36,7 @@ fn expect_rounded<n>(rounded: BallF32<n>, ordinary: Ball<n>, items: [Ball<n>], b
   expect items.all(item => ball.holds(item))
   for index in boundary {
     reach = distance(ball.centre, items[index].centre) + items[index].radius
-    expect ball.radius - reach <= error + shift + rules.radius_error(ordinary)
+    expect ball.radius - reach <= error + shift + point_rules.radius_error(ordinary)
   }
 
   expect enclose_balls_f32(items + [ball], 1, item => item).ball == rounded

@@ -3,7 +3,7 @@
 
 import balls { Ball }
 import random { Rng }
-import ./exact
+import ./exact_points
 
 fn disc(x: F64, y: F64, radius: F64) -> Ball<2> { Ball { centre: [x, y], radius } }
 
@@ -64,7 +64,7 @@ fn expect_true_fit<n>(seed: Int) {
   for _ in 0..20 {
     exponent = any_exponent(edit rng)
     (centre, child) = (any_ball<n>(edit rng, exponent).centre, any_ball<n>(edit rng, exponent))
-    needed = 2.0 * exact.smallest_ball([centre, child.centre]).radius + child.radius
+    needed = 2.0 * exact_points.smallest_ball([centre, child.centre]).radius + child.radius
     margin = 1e-14 * needed + 1.5e-323
     expect Ball { centre, radius: needed + margin }.holds(child)
     expect not Ball { centre, radius: needed - margin }.holds(child)

@@ -1,12 +1,9 @@
-// A slow model in whole numbers of any size, which rounds only its answer. It tries subsets of the
-// points until one has a ball through it that holds every point and has its centre among the
-// subset. No ball around that subset can be smaller.
+// A slow model for points, in whole numbers of any size, which rounds only its answer. It tries
+// subsets of the points until one has a ball through it that holds every point and has its centre
+// among the subset. No ball around that subset can be smaller.
 
 import big { Integer }
-
-pub data ExactBall { centre: List<F64>, radius: F64 }
-
-pub type Vector = List<Integer>
+import ./exact_arithmetic { ExactBall, Vector, dot, minus, ratio, solve, times, whole }
 
 // The centre is at origin + offset / divisor.
 type Sphere { origin: Vector, offset: Vector, divisor: Integer }
@@ -56,26 +53,6 @@ fn sphere_held_by(corners: [Vector]) -> Sphere? {
   if origin_weight.negative { none } else { Sphere { origin, offset, divisor } }
 }
 
-// Bareiss's elimination, for a matrix of dot products that's followed by right-hand sides. It
-// returns the determinant, unless that's 0, and leaves x[i] * determinant in their place in row i.
-pub fn solve(edit rows: List<Vector>) -> Integer? {
-  var determinant = Integer.from_int(1)
-  for k in 0..rows.size {
-    pivot_row = rows[k]
-    pivot = pivot_row[k]
-    if pivot.is_zero() { return none }
-    for i in 0..rows.size {
-      if i == k { continue }
-      rows[i] = minus(times(rows[i], pivot), times(pivot_row, rows[i][k]))
-        .map(x => x.div_rem_floor(determinant)?.quotient else panic("no pivot is 0"))
-    }
-
-    determinant = pivot
-  }
-
-  determinant
-}
-
 fn Sphere.holds(self, point: Vector) -> Bool {
   from_centre = minus(times(minus(point, @origin), @divisor), @offset)
   dot(from_centre, from_centre).compare(dot(@offset, @offset)) <= 0
@@ -88,21 +65,6 @@ fn Sphere.rounded(self, places: Int) -> ExactBall {
     centre: minus(@offset, times(@origin, @divisor.neg())).map(x => ratio(x, unit)),
     radius: ratio(radius, unit.shl(64)),
   }
-}
-
-pub fn whole(x: F64, places: Int) -> Integer {
-  (fraction, exponent) = x.frexp()
-  Integer.from_int(Int(fraction.ldexp(53))).shl(exponent - 53 + places)
-}
-
-pub fn ratio(a: Integer, b: Integer) -> F64 { a.divide_to_float(b) else F64.infinity() }
-pub fn minus(a: Vector, b: Vector) -> Vector { List.filled_by(a.size, i => a[i].sub(b[i])) }
-pub fn times(a: Vector, factor: Integer) -> Vector { a.map(x => x.mul(factor)) }
-
-pub fn dot(a: Vector, b: Vector) -> Integer {
-  var sum = Integer.from_int(0)
-  for i, x in a { sum = sum.add(x.mul(b[i])) }
-  sum
 }
 
 test "the model gets some known balls exactly" {

@@ -1,7 +1,7 @@
 // Holds `enclose` to the rules in NOTES.md, with the tolerances that README.md gives.
 
 import balls { Ball, enclose }
-import ./exact
+import ./exact_points
 
 // These are shares of the radius.
 const radius_tolerance = 1e-12
@@ -23,7 +23,7 @@ pub fn checked_ball<n>(points: [[F64; n]], seed: Int) -> Ball<n> {
   )
 
   // The boundary alone needs a ball this large, so none around all the points is smaller.
-  least = exact.smallest_ball(found.boundary)
+  least = exact_points.smallest_ball(found.boundary)
   expect_near(ball, least.centre, least.radius)
 
   again = enclose(found.boundary, seed, point => point).ball
@@ -50,7 +50,7 @@ pub fn distance(a: [F64], b: [F64]) -> F64 {
 }
 
 fn expect_model<n>(points: [[F64; n]], seed: Int) {
-  model = exact.smallest_ball(points)
+  model = exact_points.smallest_ball(points)
   if model.radius.is_finite() {
     expect_near(checked_ball(points, seed), model.centre, model.radius)
   } else {

@@ -1,19 +1,7 @@
-test "a ball contains its inside and its surface, and nothing beyond" {
-  disc = Ball<2> { centre: [1.0, 1.0], radius: 5.0 }
-  expect disc.contains([1.0, 1.0]) and disc.contains([4.0, 5.0]) and disc.contains([-4.0, 1.0])
-  expect not disc.contains([4.0, 5.000000000000002]) and not disc.contains([5.0, 5.0])
-}
+// Examples of `enclose`, with answers that were worked out by hand.
 
-test "containment holds up where squares overflow or underflow" {
-  unit = each(1e-320, 1e-200, 1e-160, 1e160, 1e307)
-  disc = Ball<2> { centre: [0.0, 0.0], radius: 5.0 * unit }
-  expect disc.contains([3.0 * unit, 3.9 * unit]) and not disc.contains([3.0 * unit, 4.1 * unit])
-}
-
-test "no ball contains a position that isn't finite" {
-  bad = each(F64.nan(), F64.infinity(), -F64.infinity())
-  expect not Ball<2> { centre: [0.0, 0.0], radius: F64.max_value() }.contains([0.0, bad])
-}
+import balls { Ball, Enclosure, Refusal, enclose }
+import ./point_rules { distance }
 
 fn around<n>(positions: [[F64; n]], seed: Int = 1) -> Enclosure<[F64; n], n> {
   enclose(positions, seed, position => position)
@@ -31,7 +19,7 @@ test "the caller's own points come back as the boundary" (seed: Int) {
   ]
 
   found = enclose(towns, seed, town => [town.east, town.north])
-  expect vector.distance(found.ball.centre, [0.0, 0.0]) <= 1e-14
+  expect distance(found.ball.centre, [0.0, 0.0]) <= 1e-14
   expect found.ball.radius.is_near(5.0, 1e-14)
   expect found.boundary.map(town => town.name) == ["Birch", "Cedar", "Elm"]
   expect found.boundary_indexes == [1, 2, 4]
@@ -102,12 +90,4 @@ test "a refusal says what's wrong" {
 test "a point may borrow its data" {
   words: List<Str> = "a line of borrowed words".words().list()
   expect enclose(words, 1, word => [F64(word.size)]).boundary == ["a", "borrowed"]
-}
-
-test "code that isn't optimized runs in 1,400 dimensions" {
-  points: List<[F64; 1400]> = [[0.0; 1400], [1.0; 1400]]
-  expect around(points).boundary_indexes == [0, 1]
-
-  found = enclose_balls(points, 1, centre => Ball { centre, radius: 1.0 })
-  expect found.ball.radius.is_near(F64(350.0).sqrt() + 1.0, 2e-11)
 }

@@ -1,7 +1,7 @@
-// Inputs that are degenerate, or just short of it, which is where rounding does its harm.
+// Points that are degenerate, or just short of it, which is where rounding does its harm.
 
 import random { Rng }
-import ./rules { checked_ball, expect_near }
+import ./point_rules { checked_ball, expect_near }
 
 // The points are drawn in the first few axes, before they're blurred and moved.
 type Shape = cloud | sphere | half_sphere | cube_corners | grid | thin_at_each_axis
