@@ -21,6 +21,11 @@ test "no ball contains a position that isn't finite" {
   expect not Ball<2> { centre: [0.0, 0.0], radius: F64.max_value() }.contains([0.0, bad])
 }
 
+test "a ball contains its centre if its radius is minus zero, but not if it's negative or NaN" {
+  (radius, is_inside) = each((-0.0, true), (-1.0, false), (F64.nan(), false))
+  expect Ball<2> { centre: [0.0, 0.0], radius }.contains([0.0, 0.0]) == is_inside
+}
+
 // The claims on `enclose` measure distance as `contains` does, so a slip there would leave them all
 // true.
 fn expect_true_surface<n>(seed: Int) {

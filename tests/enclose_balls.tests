@@ -62,6 +62,15 @@ test "the first item that holds all the others is exactly the answer" (seed: Int
   expect found.ball == disc(0.1, 0.2, 5.0) and found.boundary_indexes == [1]
 }
 
+test "an item that another touches from inside doesn't hold it, so it's widened" (seed: Int) {
+  (outer, inner) = (disc(0.0, 0.0, 5.0), disc(3.0, 0.0, 2.0))
+  expect outer.contains([5.0, 0.0]) and not outer.holds(inner)
+
+  found = around([outer, inner], seed)
+  expect found.ball.centre == [0.0, 0.0] and 5.0 < found.ball.radius <= 5.0 + 1e-13
+  expect found.ball.holds(outer) and found.ball.holds(inner) and found.boundary_indexes == [0]
+}
+
 test "a radius of minus zero is 0" (seed: Int) {
   lone = around([disc(3.0, 4.0, -0.0)], seed).ball
   expect lone.centre == [3.0, 4.0] and lone.radius.bits() == 0
@@ -125,6 +134,16 @@ test "a radius is refused only if no F64 holds it" (seed: Int) {
   ])
   expect around([disc(-most, most, 0.0), disc(most, most, 0.0)], seed).ball == disc(0.0, most, most)
   expect around([disc(most, 0.0, 1.0), disc(most, most / 2.0, most)], seed).ball.radius == most
+}
+
+test "balls of the largest radius are answered only if they share a centre" (seed: Int) {
+  widest = Ball<1> { centre: [0.0], radius: F64.max_value() }
+  apart = [widest, Ball { ..widest, centre: [1.0] }]
+  expect around(apart, seed) fails :radius_overflows
+  expect balls.enclose_balls_f32(apart, seed, item => item) fails BallRefusal.radius_overflows
+
+  found = around([widest, widest], seed)
+  expect found.ball == widest and found.boundary_indexes == [0]
 }
 
 test "a refusal of balls says what's wrong" {

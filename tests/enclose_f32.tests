@@ -73,6 +73,15 @@ test "points beyond the largest F32 are answered if their ball fits" (seed: Int)
     == disc_f32(most, 0.0, most)
 }
 
+test "a lone point just past the largest F32 is refused only if it rounds to an infinity" {
+  (near, far) = ([3.4028235e38], [3.4028236e38])
+  ball = around_points<1>([near]).ball
+  expect ball.centre == [F32.max_value()] and 3.3614e30 <= ball.radius <= 3.3615e30
+  expect ball.to_ball().contains(near)
+  expect around_points<1>([far]) fails TooLargeForF32 {}
+  expect [near, far].all(lone => balls.enclose([lone], 1, point => point).ball.radius == 0.0)
+}
+
 test "points that have no ordinary answer are refused for the same reason" (seed: Int) {
   most = F64.max_value()
   expect around_points<2>([], seed) fails Refusal.no_points

@@ -24,6 +24,12 @@ test "each of the seed's low 64 bits changes the order" {
   )
 }
 
+test "a seed's higher bits don't change the order" {
+  wrap = i128(1) << 64
+  (seed, twin) = each((i128(42), 42 + wrap), (i128(42), 42 - wrap), (i128(-1), wrap - 1))
+  expect first_in_order(1000, seed) == first_in_order(1000, twin)
+}
+
 test "a seed repeats its order" (seed: i128) {
   expect first_in_order(1000, seed) == first_in_order(1000, seed)
 }
