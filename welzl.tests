@@ -2,10 +2,10 @@ import math { tau }
 import ./ball_site { BallSite }
 import ./balls { Ball }
 import ./point_site { PointSite }
-import ./tests/awkward_points { small }
 import ./tests/awkward_balls { awkward_balls }
 import ./tests/exact_points
 import ./tests/exact_balls
+import ./tests/shapes { small }
 import ./tests/slow_for_farthest { slow_for_farthest }
 import ./vector { add_scaled, subtract }
 

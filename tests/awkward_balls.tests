@@ -3,9 +3,10 @@
 
 import balls { Ball }
 import random { Rng }
-import ./awkward_points { awkward_points, small }
-import ./ball_rules { checked_holder, expect_near }
-import ./point_rules { distance }
+import ./accuracy { distance, expect_near }
+import ./awkward_points { awkward_points }
+import ./ball_rules { checked_holder }
+import ./shapes { place_among_f64s, small }
 
 type Sizes = points | equal | any_size | tiny | nearly_whole | two_sizes | mixed
 
@@ -46,17 +47,8 @@ pub fn awkward_balls<n>(edit rng: Rng) -> List<Ball<n>> {
     items.push(ball)
   }
 
-  if rng.chance(0.3) { move_and_scale(edit rng, edit items) }
+  if rng.chance(0.3) { place_among_f64s(edit rng, edit items) }
   items
-}
-
-fn move_and_scale<n>(edit rng: Rng, edit items: List<Ball<n>>) {
-  scale = F64(10.0).pow(F64(rng.between(-322, 285)))
-  for edit item in items { item.radius *= scale }
-  for axis in 0..n {
-    shift = if rng.chance(0.5) { 0.0 } else { rng.normal() / small(edit rng) }
-    for edit item in items { item.centre[axis] = (item.centre[axis] + shift) * scale }
-  }
 }
 
 fn expect_rules<n>(seed: Int, rounds: Int) {
@@ -66,12 +58,12 @@ fn expect_rules<n>(seed: Int, rounds: Int) {
     ball = checked_holder(items, rng.below(1 << 60))
     if items.all(item => item.radius == 0.0) {
       for_points = balls.enclose(items, seed, item => item.centre).ball
-      expect_near(ball, for_points.centre, for_points.radius)
+      expect_near(:balls, ball, for_points.centre, for_points.radius)
     }
 
     items.append(rng.sample(items, rng.between(0, items.size)))
     rng.shuffle(edit items)
-    expect_near(checked_holder(items, rng.below(1 << 60)), ball.centre, ball.radius)
+    expect_near(:balls, checked_holder(items, rng.below(1 << 60)), ball.centre, ball.radius)
   }
 }
 

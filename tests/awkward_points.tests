@@ -1,7 +1,9 @@
 // Points that are degenerate, or just short of it, which is where rounding does its harm.
 
 import random { Rng }
-import ./point_rules { checked_ball, expect_near }
+import ./accuracy { expect_near }
+import ./point_rules { checked_ball }
+import ./shapes { as_balls, place_among_f64s, small }
 
 // The points are drawn in the first few axes, before they're blurred and moved.
 type Shape = cloud | sphere | half_sphere | cube_corners | grid | thin_at_each_axis
@@ -25,9 +27,6 @@ fn draw<n>(edit rng: Rng, shape: Shape, rank: Int) -> [F64; n] {
 
   point
 }
-
-// Any size from 1 down to less than rounding, with each number of digits as likely.
-pub fn small(edit rng: Rng) -> F64 { F64(10.0).pow(-17.0 * rng.float()) }
 
 pub fn awkward_points<n>(edit rng: Rng) -> List<[F64; n]> {
   shape = Shape.all[rng.below(Shape.all.size)]
@@ -59,24 +58,17 @@ fn tilt<n>(edit rng: Rng, edit points: List<[F64; n]>) {
   }
 }
 
-fn move_and_scale<n>(edit rng: Rng, edit points: List<[F64; n]>) {
-  scale = F64(10.0).pow(F64(rng.between(-322, 285)))
-  for axis in 0..n {
-    shift = if rng.chance(0.5) { 0.0 } else { rng.normal() / small(edit rng) }
-    for edit point in points { point[axis] = (point[axis] + shift) * scale }
-  }
-}
-
 fn expect_rules<n>(seed: Int, rounds: Int) {
   var rng = random.new(seed)
   for _ in 0..rounds {
-    var points = awkward_points<n>(edit rng)
-    if rng.chance(0.3) { move_and_scale(edit rng, edit points) }
+    var items = as_balls(awkward_points<n>(edit rng))
+    if rng.chance(0.3) { place_among_f64s(edit rng, edit items) }
+    var points = items.map(item => item.centre)
     ball = checked_ball(points, rng.below(1 << 60))
 
     points.append(rng.sample(points, rng.between(0, points.size)))
     rng.shuffle(edit points)
-    expect_near(checked_ball(points, rng.below(1 << 60)), ball.centre, ball.radius)
+    expect_near(:points, checked_ball(points, rng.below(1 << 60)), ball.centre, ball.radius)
   }
 }
 

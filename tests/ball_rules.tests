@@ -1,27 +1,28 @@
 // Holds `enclose_balls` to the rules in NOTES.md, with the tolerances that README.md gives.
 
 import balls { Ball, enclose_balls }
+import ./accuracy { distance, expect_near, radius_error }
 import ./exact_balls { smallest_around }
-import ./point_rules { centre_error, distance }
 
 // Checks every rule that's about one call, and returns the ball.
 pub fn checked_holder<n>(items: [Ball<n>], seed: Int) -> Ball<n> {
   found = enclose_balls(items, seed, item => item)
   ball = found.ball
-  expect items.all(item => ball.holds(item) and clearance(item, ball) >= -radius_error(ball))
+  error = radius_error(:balls, ball)
+  expect items.all(item => ball.holds(item) and clearance(item, ball) >= -error)
 
   indexes = found.boundary_indexes
   expect 1 <= indexes.size <= n + 1
   expect indexes.is_sorted() and Set.of(indexes).size == indexes.size
   expect found.boundary == indexes.map(index => items[index])
-  expect found.boundary.all(item => clearance(item, ball) <= radius_error(ball))
+  expect found.boundary.all(item => clearance(item, ball) <= error)
 
   // The boundary alone needs a ball this large, so none around all the items is smaller.
   least = smallest_around(found.boundary)
-  expect_near(ball, least.centre, least.radius)
+  expect_near(:balls, ball, least.centre, least.radius)
 
   again = enclose_balls(found.boundary, seed, item => item).ball
-  expect_near(ball, again.centre, again.radius)
+  expect_near(:balls, ball, again.centre, again.radius)
 
   if items.find_where(holder => items.all(item => holder.holds(item))) is some(first) {
     expect ball == items[first] and indexes == [first]
@@ -30,16 +31,6 @@ pub fn checked_holder<n>(items: [Ball<n>], seed: Int) -> Ball<n> {
   expect enclose_balls(items + [ball], seed, item => item).ball == ball
   ball
 }
-
-pub fn expect_near<n>(ball: Ball<n>, centre: [F64], radius: F64) {
-  expect (ball.radius - radius).abs() <= radius_error(ball)
-  expect distance(ball.centre, centre) <= centre_error(ball)
-}
-
-// On top of what points are allowed, the margin in `holds` costs one of the tiniest floats. Another
-// goes where the centre's offset from the middle of the frame is rounded to them, and then the
-// centre is rounded.
-fn radius_error<n>(ball: Ball<n>) -> F64 { point_rules.radius_error(ball) + 1e-323 }
 
 fn clearance<n>(item: Ball<n>, ball: Ball<n>) -> F64 {
   ball.radius - item.radius - distance(item.centre, ball.centre)
@@ -54,7 +45,7 @@ fn expect_model<n>(items: [Ball<n>], seed: Int) {
   }
 
   expect model.radius.is_finite()
-  expect_near(ball, model.centre, model.radius)
+  expect_near(:balls, ball, model.centre, model.radius)
 }
 
 // With so few values, balls often repeat, nest, touch, or share a centre, a line or a plane.

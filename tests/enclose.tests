@@ -1,7 +1,7 @@
 // Examples of `enclose`, with answers that were worked out by hand.
 
 import balls { Ball, Enclosure, Refusal, enclose }
-import ./point_rules { distance, expect_near }
+import ./accuracy { distance, expect_near }
 
 fn around<n>(positions: [[F64; n]], seed: Int = 1) -> Enclosure<[F64; n], n> {
   enclose(positions, seed, position => position)
@@ -28,7 +28,7 @@ test "the caller's own points come back as the boundary" (seed: Int) {
 test "points that are padded with zeros get the same ball, and exact zeros" (seed: Int) {
   towns: List<[F64; 2]> = [[12.0, 9.0], [2.0, 4.0], [10.0, 20.0], [18.0, 4.0]]
   found = enclose(towns, seed, town => [town[0], town[1], 0.0, 0.0])
-  expect_near(found.ball, [10.0, 10.0, 0.0, 0.0], 10.0)
+  expect_near(:points, found.ball, [10.0, 10.0, 0.0, 0.0], 10.0)
   expect found.ball.centre[2..] == [0.0, 0.0] and found.boundary_indexes == [1, 2, 3]
 }
 

@@ -1,8 +1,7 @@
 // Examples of `enclose_balls`, with answers that were worked out by hand.
 
 import balls { Ball, BallRefusal, Enclosure, Refusal, enclose_balls }
-
-fn disc(x: F64, y: F64, radius: F64) -> Ball<2> { Ball { centre: [x, y], radius } }
+import ./shapes { disc }
 
 fn around<n>(items: [Ball<n>], seed: Int = 1) -> Enclosure<Ball<n>, n> {
   enclose_balls(items, seed, item => item)

@@ -1,8 +1,8 @@
 // Examples in single precision, with answers that were worked out by hand.
 
 import balls { Ball, BallF32, BallRefusal, EnclosureF32, Refusal, TooLargeForF32 }
+import ./shapes { disc }
 
-fn disc(x: F64, y: F64, radius: F64) -> Ball<2> { Ball { centre: [x, y], radius } }
 fn disc_f32(x: F32, y: F32, radius: F32) -> BallF32<2> { BallF32 { centre: [x, y], radius } }
 
 test "a ball that's made from floats can be given to both tests" {
@@ -132,24 +132,17 @@ test "an item of F32s that holds the others is exactly the answer" (seed: Int) {
 }
 
 test "any other item that holds the rest is rounded once, and then doesn't creep" (seed: Int) {
-  children = [disc(1.0, 1.0, 1.0), disc(0.1, 0.2, 5.0)]
-  found = around_balls(children, seed)
-  parent = found.ball.to_ball()
-  expect found.boundary_indexes == [1] and parent.holds(children[1]) and parent.radius <= 5.000001
+  for (y, rounded_y) in [(0.0, 0.0), (0.2, 0.20000000298023223876953125)] {
+    children = [disc(1.0, 1.0, 1.0), disc(0.1, y, 5.0)]
+    found = around_balls(children, seed)
+    parent = found.ball.to_ball()
+    expect parent.centre == [0.100000001490116119384765625, rounded_y]
+    expect 5.0 < parent.radius <= 5.000001 and parent.holds(children[1])
+    expect found.boundary_indexes == [1]
 
-  again = around_balls(children[..] + [parent], seed)
-  expect again.ball == found.ball and again.boundary_indexes == [2]
-}
-
-test "a holder that's rounded is the whole boundary, until its answer is added" (seed: Int) {
-  children = [disc(1.0, 1.0, 1.0), disc(0.1, 0.0, 5.0)]
-  found = around_balls(children, seed)
-  parent = found.ball.to_ball()
-  expect parent.centre == [0.100000001490116119384765625, 0.0] and 5.0 < parent.radius <= 5.000002
-  expect found.boundary_indexes == [1]
-
-  again = around_balls(children[..] + [parent], seed)
-  expect again.ball == found.ball and again.boundary_indexes == [2]
+    again = around_balls(children[..] + [parent], seed)
+    expect again.ball == found.ball and again.boundary_indexes == [2]
+  }
 }
 
 test "a zero keeps its sign in the centre, and has none in the radius" {

@@ -4,9 +4,10 @@
 import balls { Ball, BallF32, Enclosure, EnclosureF32, TooLargeForF32 }
 import balls { enclose, enclose_balls, enclose_balls_f32, enclose_f32 }
 import random { Rng }
-import ./awkward_points { awkward_points, small }
+import ./accuracy { distance, radius_error }
 import ./awkward_balls { awkward_balls }
-import ./point_rules { distance }
+import ./awkward_points { awkward_points }
+import ./shapes { as_balls, move_and_scale, small }
 
 const largest = F64(F32.max_value())
 
@@ -36,7 +37,7 @@ fn expect_rounded<n>(rounded: BallF32<n>, ordinary: Ball<n>, items: [Ball<n>], b
   expect items.all(item => ball.holds(item))
   for index in boundary {
     reach = distance(ball.centre, items[index].centre) + items[index].radius
-    expect ball.radius - reach <= error + shift + point_rules.radius_error(ordinary)
+    expect ball.radius - reach <= error + shift + radius_error(:points, ordinary)
   }
 
   expect enclose_balls_f32(items + [ball], 1, item => item).ball == rounded
@@ -54,7 +55,7 @@ fn expect_rules_for_points<n>(points: [[F64; n]], seed: Int) {
     return
   }
 
-  items = points.map(centre => Ball { centre, radius: 0.0 })
+  items = as_balls(points)
   found = enclose_f32(points, seed, point => point) catch TooLargeForF32 {} {
     expect_too_large(ordinary.ball, items)
     return
@@ -83,18 +84,16 @@ fn expect_rules_for_balls<n>(items: [Ball<n>], seed: Int) {
 
 // Moves the balls to anywhere in the range of F32s, and often to one of its ends. Some inputs are
 // then rounded to F32s, as a game's would be.
-fn move_and_scale<n>(edit rng: Rng, edit items: List<Ball<n>>) {
+fn place_among_f32s<n>(edit rng: Rng, edit items: List<Ball<n>>) {
   scale = F64(1.0).ldexp(match rng.below(4) {
     0 => rng.between(-155, -120)
     1 => rng.between(124, 128)
     else => rng.between(-126, 127)
   })
 
-  for edit item in items { item.radius *= scale }
-  for axis in 0..n {
-    shift = if rng.chance(0.7) { 0.0 } else { rng.normal() / small(edit rng).sqrt() }
-    for edit item in items { item.centre[axis] = (item.centre[axis] + shift) * scale }
-  }
+  move_and_scale(edit items, scale, () => {
+    if rng.chance(0.7) { 0.0 } else { rng.normal() / small(edit rng).sqrt() }
+  })
 
   if rng.chance(0.3) {
     for edit item in items {
@@ -107,12 +106,12 @@ fn move_and_scale<n>(edit rng: Rng, edit items: List<Ball<n>>) {
 fn expect_awkward_rules<n>(seed: Int, rounds: Int) {
   var rng = random.new(seed)
   for _ in 0..rounds {
-    var points = awkward_points<n>(edit rng).map(centre => Ball { centre, radius: 0.0 })
-    move_and_scale(edit rng, edit points)
+    var points = as_balls(awkward_points<n>(edit rng))
+    place_among_f32s(edit rng, edit points)
     expect_rules_for_points(points.map(point => point.centre), rng.below(1 << 60))
 
     var items = awkward_balls<n>(edit rng)
-    move_and_scale(edit rng, edit items)
+    place_among_f32s(edit rng, edit items)
     expect_rules_for_balls(items, rng.below(1 << 60))
   }
 }

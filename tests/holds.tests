@@ -4,8 +4,7 @@
 import balls { Ball }
 import random { Rng }
 import ./exact_points
-
-fn disc(x: F64, y: F64, radius: F64) -> Ball<2> { Ball { centre: [x, y], radius } }
+import ./shapes { disc }
 
 test "a ball holds itself and what's inside it, and nothing that sticks out" {
   parent = disc(0.0, 0.0, 5.0)

@@ -1,58 +1,36 @@
 // Holds `enclose` to the rules in NOTES.md, with the tolerances that README.md gives.
 
 import balls { Ball, enclose }
+import ./accuracy { distance, expect_near, radius_error }
 import ./exact_points
-
-// These are shares of the radius.
-const radius_tolerance = 1e-12
-const centre_tolerance = 1e-6
 
 // Checks every rule that's about one call, and returns the ball.
 pub fn checked_ball<n>(points: [[F64; n]], seed: Int) -> Ball<n> {
   found = enclose(points, seed, point => point)
   ball = found.ball
+  error = radius_error(:points, ball)
   expect points.all(point => ball.contains(point))
-  expect points.all(point => distance(point, ball.centre) <= ball.radius + radius_error(ball))
+  expect points.all(point => distance(point, ball.centre) <= ball.radius + error)
 
   indexes = found.boundary_indexes
   expect 1 <= indexes.size <= n + 1
   expect indexes.is_sorted() and Set.of(indexes).size == indexes.size
   expect found.boundary == indexes.map(index => points[index])
-  expect found.boundary.all(
-    point => distance(point, ball.centre) >= ball.radius - radius_error(ball)
-  )
+  expect found.boundary.all(point => distance(point, ball.centre) >= ball.radius - error)
 
   // The boundary alone needs a ball this large, so none around all the points is smaller.
   least = exact_points.smallest_ball(found.boundary)
-  expect_near(ball, least.centre, least.radius)
+  expect_near(:points, ball, least.centre, least.radius)
 
   again = enclose(found.boundary, seed, point => point).ball
-  expect_near(ball, again.centre, again.radius)
+  expect_near(:points, ball, again.centre, again.radius)
   ball
-}
-
-pub fn expect_near<n>(ball: Ball<n>, centre: [F64], radius: F64) {
-  expect (ball.radius - radius).abs() <= radius_error(ball)
-  expect distance(ball.centre, centre) <= centre_error(ball)
-}
-
-pub fn radius_error<n>(ball: Ball<n>) -> F64 { radius_tolerance * ball.radius + grain(ball) }
-pub fn centre_error<n>(ball: Ball<n>) -> F64 { centre_tolerance * ball.radius + grain(ball) }
-
-// The centre has to be rounded to F64s, which matters if the ball is small for where it is. This is
-// the gap between them there, for each axis.
-fn grain<n>(ball: Ball<n>) -> F64 { ball.centre.sum(x => max(x.abs() * F64.epsilon(), 5e-324)) }
-
-pub fn distance(a: [F64], b: [F64]) -> F64 {
-  var length = 0.0
-  for i, x in a { length = length.hypot(x - b[i]) }
-  length
 }
 
 fn expect_model<n>(points: [[F64; n]], seed: Int) {
   model = exact_points.smallest_ball(points)
   if model.radius.is_finite() {
-    expect_near(checked_ball(points, seed), model.centre, model.radius)
+    expect_near(:points, checked_ball(points, seed), model.centre, model.radius)
   } else {
     expect enclose(points, seed, point => point) fails :radius_overflows
   }
