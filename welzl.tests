@@ -2,6 +2,7 @@ import math { tau }
 import ./ball_site { BallSite }
 import ./balls { Ball }
 import ./point_site { PointSite }
+import ./test/shared/inputs { arranged_against, shell }
 import ./tests/awkward_balls { awkward_balls }
 import ./tests/exact_points
 import ./tests/exact_balls
@@ -42,26 +43,11 @@ fn spiral(count: Size) -> List<[F64; 2]> {
   })
 }
 
-// The positions lie just inside the unit sphere, so that any of them might be on the boundary.
-fn shell<n>(count: Size, thickness: F64) -> List<[F64; n]> {
-  var rng = random.new(1)
-  List.filled_by(count, _ => {
-    var position = [0.0; n]
-    for edit x in position { x = rng.normal() }
-    length = position.sum(x => x * x).sqrt() * (1.0 + thickness * rng.float())
-    for edit x in position { x /= length }
-    position
-  })
-}
-
-// Returns the order that this seed's shuffle turns into the wanted one.
-fn arranged_against<Item: Plain>(seed: Int, wanted: [Item]) -> List<Item> {
-  var items = copy wanted
-  for at, site in PointSearch<1>.new(sites_at(line(wanted.size)), seed).sites {
-    items[site.index] = wanted[at]
-  }
-
-  items
+// Every test of a hostile order rests on this.
+test "a search meets the items in the order that they were arranged for" (seed: Int) {
+  wanted = line(50)
+  sites = PointSearch<1>.new(sites_at(arranged_against(seed, wanted)), seed).sites
+  expect sites.map(site => site.position) == wanted
 }
 
 // The limits are about a fifth above what's measured. Without the shuffle, the line takes 50 looks
@@ -309,13 +295,7 @@ test "a usual order isn't shuffled again, even if the search runs out of patienc
 
 test "arranging the sites against the second shuffle just gives another one" {
   wanted = sites_at(line(2000))
-  var order = List.filled_by(wanted.size, i => i)
-  var rng = random.new(fingerprint<PointSite<1>, 1>(wanted))
-  rng.shuffle(edit order)
-
-  var sites = copy wanted
-  for i, at in order { sites[at] = wanted[i] }
-
+  sites = arranged_against(fingerprint<PointSite<1>, 1>(wanted), wanted)
   spent = PointSearch<1> { sites, support: PointSupport<1>.new(wanted[0]), budget: -1.0 }
   expect looks_to_finish(spent) <= 6.0
 }

@@ -2,7 +2,7 @@
 // it. That mustn't cost accuracy.
 
 import balls
-import random
+import ./shared/inputs { arranged_against }
 
 const seed = 7
 
@@ -10,13 +10,7 @@ data WrongRadius { input: Text, found: F64, smallest: F64 }
 
 // The search meets the points in the order that they're given here.
 fn check<n>(input: Str, wanted: [[F64; n]], smallest: F64) {
-  var order = List.filled_by(wanted.size, i => i), rng = random.new(seed)
-  rng.shuffle(edit order)
-
-  var points = copy wanted
-  for i, at in order { points[at] = wanted[i] }
-
-  found = balls.enclose(points, seed, point => point).ball.radius
+  found = balls.enclose(arranged_against(seed, wanted), seed, point => point).ball.radius
   if not found.is_near(smallest, 1e-12 * smallest) { fail WrongRadius { input, found, smallest } }
 }
 

@@ -3,6 +3,7 @@
 
 import balls { Ball }
 import random
+import ./shared/inputs { arranged_against }
 
 const known_seed = 42
 const other_seed = 43
@@ -22,13 +23,7 @@ fn hostile_points() -> List<[F64; 3]> {
   var rng = random.new(1), wanted: List<[F64; 3]> = [[-1.0, 0.0, 0.0]]
   for _ in 0..998_999 { wanted.push([rng.float(), rng.float(), rng.float()]) }
   for x in 10..=1009 { wanted.push([F64(x), 0.0, 0.0]) }
-
-  var order = List.filled_by(wanted.size, i => i), shuffler = random.new(known_seed)
-  shuffler.shuffle(edit order)
-
-  var points = copy wanted
-  for i, at in order { points[at] = wanted[i] }
-  points
+  arranged_against(known_seed, wanted)
 }
 
 // Returns the ball and its boundary. The calls for balls give each point a radius of 1.

@@ -3,47 +3,27 @@
 
 import balls { Ball }
 import random
+import ./shared/inputs { draw_from_shell }
+import ./shared/measure { Trial }
 
 const count = 1_000_000
 
 // The slowest input takes about a second.
 const time_limit = 10s
 
-data WrongBall { input: Text, radius: F64 }
 data WrongBoundary { indexes: List<Size> }
-data TooSlow { input: Text, time: Duration }
 
 // Returns the boundary's indexes.
 fn check<n>(input: Str, items: [Ball<n>], wanted: Ball<n>) -> List<Size> {
-  start = Clock.monotonic()
-  found = balls.enclose_balls(items, 7, item => item)
-  time = Clock.monotonic() - start
-  Console.print("{input}: {time}")
-  if time > time_limit { fail TooSlow { input, time } }
+  double = Trial { input, precision: :double, radius: wanted.radius, time_limit }
+  found = double.time(() => balls.enclose_balls(items, 7, item => item))
+  is_centred = Ball { ..wanted, radius: 1e-6 * wanted.radius }.contains(found.ball.centre)
+  double.check(found.ball, is_centred and items.all(item => found.ball.holds(item)))
 
-  ball = found.ball
-  if not ball.radius.is_near(wanted.radius, 1e-12 * wanted.radius)
-      or not Ball { ..wanted, radius: 1e-6 * wanted.radius }.contains(ball.centre)
-      or not items.all(item => ball.holds(item)) {
-    fail WrongBall { input, radius: ball.radius }
-  }
-
-  check_f32("{input}, in single precision", items, wanted.radius)
+  single = Trial { ..double, precision: :single }
+  stored = single.time(() => balls.enclose_balls_f32(items, 7, item => item)).ball.to_ball()
+  single.check(stored, items.all(item => stored.holds(item)))
   found.boundary_indexes
-}
-
-fn check_f32<n>(input: Str, items: [Ball<n>], radius: F64) {
-  start = Clock.monotonic()
-  ball = balls.enclose_balls_f32(items, 7, item => item).ball.to_ball()
-  time = Clock.monotonic() - start
-  Console.print("{input}: {time}")
-  if time > time_limit { fail TooSlow { input, time } }
-
-  centre_rounding = 6e-8 * ball.centre.sum(x => x.abs())
-  if not ball.radius.is_near(radius, 3e-7 * radius + centre_rounding)
-      or not items.all(item => ball.holds(item)) {
-    fail WrongBall { input, radius: ball.radius }
-  }
 }
 
 // The first three balls all touch the same end.
@@ -61,14 +41,13 @@ fn check_shell<n>(input: Str) {
   items = List.filled_by(count, i => {
     var centre = [0.0; n]
     radius = rng.float()
-    if i >= count - 2 {
-      centre[0] = if i % 2 == 0 { 1.0 - radius } else { radius - 1.0 }
-      return Ball { centre, radius }
+    if i < count - 2 {
+      centre = draw_from_shell<n>(edit rng, 1e-7)
+    } else {
+      centre[0] = if i % 2 == 0 { 1.0 } else { -1.0 }
     }
 
-    for edit x in centre { x = rng.normal() }
-    length = centre.sum(x => x * x).sqrt() * (1.0 + 1e-7 * rng.float())
-    for edit x in centre { x *= (1.0 - radius) / length }
+    for edit x in centre { x *= 1.0 - radius }
     Ball { centre, radius }
   })
 

@@ -4,6 +4,7 @@
 
 import balls { Ball, enclose, enclose_balls, enclose_balls_f32, enclose_f32 }
 import random
+import ../test/shared/inputs { arranged_against }
 
 fn first_in_order(count: Size, seed: i128) -> Size {
   enclose(List.filled(count, 0), seed, _ => [0.0]).boundary_indexes[0]
@@ -77,11 +78,7 @@ test "the same items, order and seed give the same answer, even in a hostile ord
   wanted = List.filled_by(500, i => [7.5 + F64(i) / 1000.0, 5.0, -1.0])
     + List.filled_by(1600, i => corners[i % 8])
 
-  var order = List.filled_by(wanted.size, i => i), rng = random.new(seed)
-  rng.shuffle(edit order)
-  var points = copy wanted
-  for i, at in order { points[at] = wanted[i] }
-
+  points = arranged_against(seed, wanted)
   expect answers(points, seed) == answers(points, seed)
 }
 
