@@ -24,7 +24,7 @@ const full_tolerance = 1 << 56
 // Each admission leaves a little rounding in the centre, and may widen the tolerance. This many
 // stay well within the accuracy that's promised, and a million points in 10 dimensions need about
 // half as many. But an order that's built against the seed has one for every site.
-const most_admissions_in_order = 1000
+internal const most_admissions_in_order = 1000
 
 type Tolerance = Int where 0 <= it <= full_tolerance
 
@@ -133,7 +133,7 @@ fn Search.step(edit self) -> Size? {
 
 // How many passes over the sites a whole budget buys, under each rule. A random order averages at
 // most about 2.5 * n in order, and 9 * n for the farthest, so it hardly ever runs out.
-fn most_passes_in_order(dimension: Int) -> F64 { 4.0 * (F64(dimension) + 2.0) }
+internal fn most_passes_in_order(dimension: Int) -> F64 { 4.0 * (F64(dimension) + 2.0) }
 fn most_passes_for_farthest(dimension: Int) -> F64 { (F64(dimension) + 2.0).powi(2) }
 
 // Gives up on an order that may have been built against the seed. Going on to Gärtner's rule
