@@ -2,12 +2,11 @@
 // keeps the boundary from one ball to the next, so a loop does the work of the recursion. It
 // doesn't pin points to the boundary, which goes wrong in floats.
 //
-// A search that runs long finishes by Gärtner's rule, which is to admit the farthest site. One that
-// runs longer than chance would explain is shuffled again, in a way that whoever chose the order
-// can't foresee.
+// A search that runs long changes its rule or its order, as stage.stet describes.
 
 import random
 import sha256 { Sha256 }
+import ./stage { Stage }
 import ./support { Site, Support, is_among }
 
 // A tolerance is a share of the ball's size, in these units.
@@ -21,23 +20,15 @@ const least_tolerance = 256
 // though the longest cycles that have been seen last a few dozen steps.
 const full_tolerance = 1 << 56
 
-// Each admission leaves a little rounding in the centre, and may widen the tolerance. This many
-// stay well within the accuracy that's promised, and a million points in 10 dimensions need about
-// half as many. But an order that's built against the seed has one for every site.
-internal const most_admissions_in_order = 1000
-
 type Tolerance = Int where 0 <= it <= full_tolerance
 
 type Search<S: Site<n>, n> {
   sites: List<S>,
   support: Support<S, n>,
+  stage: Stage = Stage {},
   // The bits of the largest size so far. F64s that aren't negative sort as their bits do.
   largest_size: u64 = 0,
   tolerance: Tolerance = least_tolerance,
-  // How many more sites may be admitted just because they come first.
-  patience: Size = most_admissions_in_order,
-  // The share that's left of the work that the seed's order may cost.
-  budget: F64 = 1.0,
 }
 
 // Returns the smallest ball around the sites, whose positions have to be local to their Frame.
@@ -96,23 +87,33 @@ fn Search.step(edit self) -> Size? {
   }
 
   if @tolerance == full_tolerance { return none }
-  if @budget < 0.0 { @reshuffle() }
+  if @stage.is_over_budget() { @reshuffle() }
 
-  first = try first_outside(@sites, @support, @tolerance)
-  (at, passed) = if @patience > 0 {
-    @patience -= 1
-    @budget -= F64(first) / (F64(@sites.size) * most_passes_in_order(n))
-    (first, first)
-  } else {
-    @budget -= 1.0 / most_passes_for_farthest(n)
-    (farthest_outside(first, @sites, @support), @sites.size - 1)
-  }
-
+  (at, passed) = try @choose()
+  @stage.charge(passed, @sites.size, n)
   @support.admit(@sites[at])
+  @adjust_tolerance()
 
-  // In exact arithmetic every admission makes the ball larger. While that stalls, rounding may have
-  // the search in a cycle, which a wider tolerance ends. Widening it at every step would cost a
-  // long search its accuracy.
+  // A site that was outside once is likely to be again, so it's looked at first from now on.
+  move_to_front(edit @sites, at)
+  passed
+}
+
+// Returns where the site to admit is, and how many others it looked at, or none if none is outside.
+fn Search.choose(self) -> (Size, Size)? {
+  first = try first_outside(@sites, @support, @tolerance)
+  match @stage.rule {
+    :first(_) => (first, first)
+    :farthest => (farthest_outside(first, @sites, @support), @sites.size - 1)
+  }
+}
+
+// In exact arithmetic every admission makes the ball larger. While that stalls, rounding may have
+// the search in a cycle, which a wider tolerance ends. Widening it at every step would cost a long
+// search its accuracy.
+fn Search.adjust_tolerance(edit self) {
+  proved require @tolerance < full_tolerance
+
   size = @support.size.bits()
   if size > @largest_size {
     @largest_size = size
@@ -120,29 +121,28 @@ fn Search.step(edit self) -> Size? {
   } else {
     @tolerance += 1
   }
-
-  // A site that was outside once is likely to be again, so it's looked at first from now on.
-  spec unmoved = @sites
-  @sites[..at + 1].rotate_right(1)
-  prove every i, site in unmoved {
-    identical(@sites[if i == at { 0 } else if i < at { i + 1 } else { i }], site)
-  }
-
-  passed
 }
 
-// How many passes over the sites a whole budget buys, under each rule. A random order averages at
-// most about 2.5 * n in order, and 9 * n for the farthest, so it hardly ever runs out.
-internal fn most_passes_in_order(dimension: Int) -> F64 { 4.0 * (F64(dimension) + 2.0) }
-fn most_passes_for_farthest(dimension: Int) -> F64 { (F64(dimension) + 2.0).powi(2) }
+fn move_to_front<S>(edit sites: [S], at: Size) {
+  proved require at < sites.size
+
+  claim every site in old sites { is_among(site, sites) }
+  claim every site in sites { is_among(site, old sites) }
+
+  sites[..at + 1].rotate_right(1)
+
+  // To see that no site is lost, the prover has to be told where each one went.
+  prove every i, site in old sites {
+    identical(sites[if i == at { 0 } else if i < at { i + 1 } else { i }], site)
+  }
+}
 
 // Gives up on an order that may have been built against the seed. Going on to Gärtner's rule
 // wouldn't do, since sites can be placed so that it takes a hundred passes in 3D.
 fn Search.reshuffle(edit self) {
   var rng = random.new(fingerprint<S, n>(@sites))
   rng.shuffle(edit @sites)
-  @patience = most_admissions_in_order
-  @budget = F64.infinity()
+  @stage = Stage { order: :hashed }
 }
 
 // Returns a seed that changes with any site or its place, so that arranging the sites against it

@@ -4,6 +4,7 @@
 import ./ball_site { BallSite }
 import ./balls { Ball }
 import ./point_site { PointSite }
+import ./stage { Rule }
 import ./test/shared/inputs { arranged_against, shell }
 import ./tests/shapes { balls_reaching, line }
 
@@ -51,7 +52,7 @@ pub fn expected_looks_at_balls<n>(items: [Ball<n>]) -> F64 {
 pub fn is_reshuffled<n>(positions: [[F64; n]], seed: Int) -> Bool {
   var state = PointSearch<n>.new(sites_at(positions), seed)
   while state.step() is not none {}
-  not state.budget.is_finite()
+  state.stage.order is :hashed
 }
 
 // Every test of a hostile order rests on this.
@@ -76,7 +77,8 @@ test "a step moves the site that it admits to the front, and keeps the others in
 
 test "a search that has run long admits the farthest site, having looked at them all" {
   sites = sites_at<1>([[0.0], [0.25], [0.5], [-1.0], [0.75]])
-  var state = PointSearch<1> { sites, support: PointSupport<1>.new(sites[0]), patience: 1 }
+  var state = PointSearch<1> { sites, support: PointSupport<1>.new(sites[0]) }
+  state.stage.rule = :first(1)
   expect state.step() == 1 and state.sites.map(site => site.index) == [1, 0, 2, 3, 4]
   expect state.step() == 4 and state.sites.map(site => site.index) == [3, 1, 0, 2, 4]
   expect state.step() == 4 and state.sites.map(site => site.index) == [4, 3, 1, 0, 2]
@@ -87,8 +89,8 @@ test "a long search doesn't lose accuracy" {
   // Each site is admitted in turn, and the last is outside by just twice the tolerance.
   wanted = line(3000).map(position => [2.0 * position[0] - 1.0]) + [[1.0], [1.0 + 8e-15]]
   sites = sites_at(wanted)
-  var state = PointSearch<1> { sites, support: PointSupport<1>.new(sites[0]), patience: sites.size }
-  state.budget = F64.infinity()
+  var state = PointSearch<1> { sites, support: PointSupport<1>.new(sites[0]) }
+  state.stage = Stage { order: :hashed, rule: :first(sites.size) }
   while state.step() is not none {}
   expect state.support.size.sqrt().is_near(1.0 + 4e-15, 1e-15)
 }
@@ -104,8 +106,7 @@ test "the tolerance ends a cycle that rounding causes" {
   var state = PointSearch<2> {
     sites,
     support: PointSupport<2>.new(sites[0]),
-    patience: each(0, 2000),
-    budget: F64.infinity(),
+    stage: Stage { order: :hashed, rule: each(Rule.farthest, Rule.first(2000)) },
   }
 
   for _ in 0..1000 {
@@ -123,7 +124,7 @@ test "the tolerance ends a cycle that rounding causes" {
 test "a stall widens the tolerance slowly, and growth takes that back" {
   sites = sites_at(line(1000))
   var state = PointSearch<1> { sites, support: PointSupport<1>.new(sites[0]) }
-  state.budget = F64.infinity()
+  state.stage.order = :hashed
   state.largest_size = u64.max_value()  // No ball is larger, so every step stalls.
   while state.step() is not none {}
   expect least_tolerance < state.tolerance and F64(state.tolerance) * tolerance_unit <= 2e-14
@@ -142,7 +143,8 @@ test "a tiny ball's tolerance goes by the size of the frame" {
 test "arranging the sites against the second shuffle just gives another one" {
   wanted = sites_at(line(2000))
   sites = arranged_against(fingerprint<PointSite<1>, 1>(wanted), wanted)
-  spent = PointSearch<1> { sites, support: PointSupport<1>.new(wanted[0]), budget: -1.0 }
+  var spent = PointSearch<1> { sites, support: PointSupport<1>.new(wanted[0]) }
+  spent.stage.order = :seeded(-1.0)
   expect looks_to_finish(spent) <= 6.0
 }
 

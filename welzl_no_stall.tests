@@ -3,12 +3,13 @@
 
 import random
 import ./balls { Ball }
+import ./stage { most_admissions_in_order, most_passes_in_order }
 import ./test/shared/inputs { arranged_against, shell }
 import ./tests/shapes { line }
 import ./tests/slow_for_farthest { slow_for_farthest }
 import ./vector { add_scaled, subtract }
-import ./welzl { expected_looks_at_balls, expected_looks_at_points, is_reshuffled }
-import ./welzl { looks_at_balls, looks_at_points, most_admissions_in_order, most_passes_in_order }
+import ./welzl { expected_looks_at_balls, expected_looks_at_points }
+import ./welzl { is_reshuffled, looks_at_balls, looks_at_points }
 
 test "an order that uses up one seed's budget is quick for the others" {
   hostile = arranged_against(777, line(1000))
@@ -70,7 +71,7 @@ test "no order stalls a search, even if it's built against the seed" (seed: Int)
   expect_no_stall(runaways<10>(edit rng), seed, 100.0)
 }
 
-// The search meets a short line first, which costs few looks but uses up its patience.
+// The search meets a short line first, which costs few looks but uses up its admissions.
 test "no order stalls a search by making it admit the farthest site each time" {
   (start, next) = (slow_for_farthest[0], slow_for_farthest[1])
   lead_in = List.filled_by(most_admissions_in_order + 1, i => {
@@ -82,7 +83,7 @@ test "no order stalls a search by making it admit the farthest site each time" {
   expect_no_stall(wanted, each(42, 777), most_looks_in_space)
 }
 
-test "a usual order isn't shuffled again, even if the search runs out of patience" {
+test "a usual order isn't shuffled again, even if the search runs out of admissions" {
   for seed in 0..100 {
     expect not is_reshuffled(shell<3>(100, 1e-9), seed)
     expect not is_reshuffled(shell<10>(1000, 1e-9), seed)

@@ -52,7 +52,7 @@ fn expect_no_drift<n>(seed: Int) {
     wanted.push(creeper)
   }
 
-  // These make the budget large enough for the search to use up its patience in this order.
+  // These make the budget large enough for the search to use up its admissions in this order.
   wanted.grow_by(30_000, start.boundary[0])
 
   found = balls.enclose_balls(arranged_against(seed, wanted), seed, item => item)
