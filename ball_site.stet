@@ -10,7 +10,8 @@
 
 import ./flat
 import ./support {
-  Member, Members, Site, are_sound, first_to_run_out, give_up_weight, has_site, weight_to_close,
+  Member, Members, Site, can_be_members, first_to_run_out, give_up_weight, has_site,
+  weight_to_close,
 }
 import ./vector { add_scaled, dot, squared_distance, subtract }
 
@@ -24,8 +25,9 @@ pub BallSite<n> is Site<n> {
   // just sticks out of a large member. So this is less than for points.
   negligible_weight = 1e-14
 
-  fn origin(self) -> Size { @index }
-  fn alone(self) -> ([F64; n], F64) { (@position, @radius) }
+  fn item_index(self) -> Size { @index }
+  fn own_centre(self) -> [F64; n] { @position }
+  fn own_size(self) -> F64 { @radius }
 
   fn size_from(self, centre: [F64; n]) -> F64 {
     squared_distance(@position, centre).sqrt() + @radius
@@ -52,9 +54,9 @@ fn even_out<n>(
   edit members: Balls<n>,
   edit centre: [F64; n],
 ) -> Bool {
-  proved require are_sound(members) and not has_site(members, site)
+  proved require can_be_members(members) and not has_site(members, site)
 
-  claim are_sound(members)
+  claim can_be_members(members)
   claim every member in members {
     identical(member.site, site) or has_site(old members, member.site)
   }
@@ -64,7 +66,7 @@ fn even_out<n>(
   gap = radius - site.radius
   var lead = squared_distance(site.position, centre) - gap * gap, weight = 0.0
   loop {
-    invariant not (weight < 0.0) and are_sound(members)
+    invariant not (weight < 0.0) and can_be_members(members)
     invariant every member in members { has_site(old members, member.site) }
     invariant not has_site(members, site)
 
@@ -94,14 +96,14 @@ fn even_out<n>(
 // Grows the radius from `start` until the members touch the surface. Their excesses have to be
 // even, and they stay so, because the centre moves towards the larger members.
 fn grow<n>(start: F64, edit members: Balls<n>, edit centre: [F64; n]) {
-  proved require are_sound(members)
+  proved require can_be_members(members)
 
-  claim are_sound(members)
+  claim can_be_members(members)
   claim every member in members { has_site(old members, member.site) }
 
   var radius = start
   loop {
-    invariant are_sound(members)
+    invariant can_be_members(members)
 
     largest = members[0].site
     towards_smaller = flat.gradient(

@@ -5,6 +5,7 @@ pub module
 import ./ball_site { BallSite }
 import ./frame { Frame }
 import ./point_site { PointSite }
+import ./safe_size
 import ./single
 import ./support { Site }
 import ./vector
@@ -14,11 +15,11 @@ import ./welzl
 pub data Ball<n> { centre: [F64; n], radius: F64 }
 
 // The smallest ball around some points or balls, and the few of them that fix it.
-pub data Enclosure<Point, n> {
+pub data Enclosure<Item, n> {
   ball: Ball<n>,
   // From 1 to n + 1 of the items, in the order that they were given. They touch the ball's
   // surface, and the smallest ball around just them is the same ball, up to rounding.
-  boundary: List<Point>,
+  boundary: List<Item>,
   // Where each of those is in the input.
   boundary_indexes: List<Size>,
 }
@@ -27,9 +28,9 @@ pub data Enclosure<Point, n> {
 pub data BallF32<n> { centre: [F32; n], radius: F32 }
 
 // An Enclosure whose ball is in single precision.
-pub data EnclosureF32<Point, n> {
+pub data EnclosureF32<Item, n> {
   ball: BallF32<n>,
-  boundary: List<Point>,
+  boundary: List<Item>,
   boundary_indexes: List<Size>,
 }
 
@@ -86,11 +87,11 @@ pub fn Ball.contains<n>(self, position: [F64; n]) -> Bool {
 //
 // It's false if either ball has a number that isn't finite, or a negative radius.
 pub fn Ball.holds<n>(self, other: Ball<n>) -> Bool {
-  spec are_sound = is_sound(self) and is_sound(other)
+  spec are_both_sound = is_sound(self) and is_sound(other)
 
-  claim if result { are_sound }
-  claim if are_sound and @centre == other.centre { result == (other.radius <= @radius) }
-  claim if are_sound and other.radius == 0.0 { result == @contains(other.centre) }
+  claim if result { are_both_sound }
+  claim if are_both_sound and @centre == other.centre { result == (other.radius <= @radius) }
+  claim if are_both_sound and other.radius == 0.0 { result == @contains(other.centre) }
 
   @is_valid() and other.is_valid() and vector.reach(@centre, other.centre, other.radius) <= @radius
 }
@@ -100,7 +101,7 @@ pub fn BallF32.to_ball<n>(self) -> Ball<n> {
   claim identical(result.radius, F64(@radius))
   claim every axis in 0..n { identical(result.centre[axis], F64(@centre[axis])) }
 
-  Ball { centre: single.widened(@centre), radius: F64(@radius) }
+  Ball { centre: single.to_f64s(@centre), radius: F64(@radius) }
 }
 
 spec fn is_bounded<n>(ball: Ball<n>) -> Bool {
@@ -176,7 +177,9 @@ pub fn enclose<Point: Copy, n>(
 
   // Only huge coordinates can be refused for their radius.
   claim if fails :radius_overflows {
-    any point in points { not vector.is_moderate(coordinates(point)) }
+    any point in points {
+      not vector.is_within(coordinates(point), safe_size.for_points)
+    }
   }
 
   positions = points.map(point => coordinates(point))
@@ -192,7 +195,7 @@ pub fn enclose<Point: Copy, n>(
     (index, position, _) => PointSite { index, position },
   )
 
-  ball = ball_at(centre, positions)
+  ball = measure_to_points(centre, positions)
   Enclosure { ball, boundary: boundary_indexes.map(index => points[index]), boundary_indexes }
 }
 
@@ -221,7 +224,7 @@ pub fn enclose_balls<Item: Copy, n>(
 
   // On no axis is the centre beyond those of all the items.
   claim if succeeds {
-    is_among(result.ball.centre, items.map(item => ball_of(item)))
+    is_in_box_of_centres(result.ball.centre, items.map(item => ball_of(item)))
   }
 
   // If the first of the largest items holds all the others, it's the answer and the whole boundary.
@@ -262,7 +265,7 @@ pub fn enclose_balls<Item: Copy, n>(
 
   // Only huge numbers can be refused for their radius.
   claim if fails :radius_overflows {
-    any item in items { not is_moderate(ball_of(item)) }
+    any item in items { not is_ball_within(ball_of(item), safe_size.for_balls) }
   }
 
   balls = items.map(item => ball_of(item))
@@ -322,18 +325,18 @@ pub fn enclose_f32<Point: Copy, n>(
 
   // Only huge coordinates can be refused for their size.
   claim if fails TooLargeForF32 {} {
-    any point in points { not vector.is_within(coordinates(point), 1e24) }
+    any point in points { not vector.is_within(coordinates(point), safe_size.for_f32) }
   }
 
   positions = points.map(point => coordinates(point))
   found = enclose(positions, seed, position => position)
-  prove if (every position in positions { vector.is_within(position, 1e24) }) {
-    vector.is_within(found.ball.centre, 1e24)
+  prove if (every position in positions { vector.is_within(position, safe_size.for_f32) }) {
+    vector.is_within(found.ball.centre, safe_size.for_f32)
   }
 
   // Rounding moves the centre, so the radius has to be measured again.
   centre = single.nearest(found.ball.centre) else fail TooLargeForF32 {}
-  needed = ball_at(single.widened(centre), positions) catch _ { fail TooLargeForF32 {} }
+  needed = measure_to_points(single.to_f64s(centre), positions) catch _ { fail TooLargeForF32 {} }
   radius = single.rounded_up(needed.radius) else fail TooLargeForF32 {}
 
   EnclosureF32 {
@@ -388,21 +391,22 @@ pub fn enclose_balls_f32<Item: Copy, n>(
   // Only huge numbers can be refused for their size.
   claim if fails TooLargeForF32 {} {
     any item in items {
-      not vector.is_within(ball_of(item).centre, 1e24) or ball_of(item).radius > 1e24
+      not vector.is_within(ball_of(item).centre, safe_size.for_f32)
+        or ball_of(item).radius > safe_size.for_f32
     }
   }
 
   balls = items.map(item => ball_of(item))
   found = enclose_balls(balls, seed, ball => ball)
   prove holds_every(found.ball, balls) and is_tight(found.ball, balls)
-  prove is_among(found.ball.centre, balls)
-  prove if (every ball in balls { vector.is_within(ball.centre, 1e24) }) {
-    vector.is_within(found.ball.centre, 1e24)
+  prove is_in_box_of_centres(found.ball.centre, balls)
+  prove if (every ball in balls { vector.is_within(ball.centre, safe_size.for_f32) }) {
+    vector.is_within(found.ball.centre, safe_size.for_f32)
   }
 
   // Rounding moves the centre, so the radius has to be measured again.
   centre = single.nearest(found.ball.centre) else fail TooLargeForF32 {}
-  needed = holder_at(single.widened(centre), balls) catch _ { fail TooLargeForF32 {} }
+  needed = measure_to_balls(single.to_f64s(centre), balls) catch _ { fail TooLargeForF32 {} }
   prove if single.are_exact(found.ball.centre) { needed.radius == found.ball.radius }
   proof single.equals_are_exact(found.ball.radius, needed.radius)
   radius = single.rounded_up(needed.radius) else fail TooLargeForF32 {}
@@ -448,7 +452,7 @@ spec fn is_tight<n>(holder: Ball<n>, balls: [Ball<n>]) -> Bool {
   }
 }
 
-spec fn is_among<n>(centre: [F64; n], balls: [Ball<n>]) -> Bool {
+spec fn is_in_box_of_centres<n>(centre: [F64; n], balls: [Ball<n>]) -> Bool {
   every axis in 0..n {
     (any ball in balls { ball.centre[axis] <= centre[axis] })
       and any ball in balls { ball.centre[axis] >= centre[axis] }
@@ -461,8 +465,8 @@ spec fn is_first_holder<n>(at: Int, balls: [Ball<n>]) -> Bool {
   }
 }
 
-spec fn is_moderate<n>(ball: Ball<n>) -> Bool {
-  vector.is_within(ball.centre, 1e25) and ball.radius <= 1e25
+spec fn is_ball_within<n>(ball: Ball<n>, limit: F64) -> Bool {
+  vector.is_within(ball.centre, limit) and ball.radius <= limit
 }
 
 // Returns the smallest ball, and the indexes of the balls that fix it.
@@ -471,14 +475,14 @@ fn smallest_around<n>(balls: [Ball<n>], seed: i128) -> (Ball<n>, List<Size>) fai
   proved require every ball in balls { is_sound(ball) }
 
   claim if succeeds { holds_every(result.0, balls) and is_tight(result.0, balls) }
-  claim if succeeds { is_among(result.0.centre, balls) }
+  claim if succeeds { is_in_box_of_centres(result.0.centre, balls) }
   claim if succeeds { 1 <= result.1.size <= n + 1 and is_rising(result.1) }
   claim if succeeds {
     every index in result.1 { index < balls.size }
   }
 
   claim if fails {
-    fails :radius_overflows and any ball in balls { not is_moderate(ball) }
+    fails :radius_overflows and any ball in balls { not is_ball_within(ball, safe_size.for_balls) }
   }
 
   claim every at, ball in balls {
@@ -500,7 +504,7 @@ fn smallest_around<n>(balls: [Ball<n>], seed: i128) -> (Ball<n>, List<Size>) fai
     },
   )
 
-  (holder_at(centre, balls), indexes)
+  (measure_to_balls(centre, balls), indexes)
 }
 
 spec fn is_rising(indexes: [Size]) -> Bool {
@@ -535,7 +539,7 @@ fn locate<S: Site<n>, n>(
   })
 
   // So different members have different indexes, and each is in range.
-  prove every i, site in sites { site.origin() == i }
+  prove every i, site in sites { site.item_index() == i }
 
   support = welzl.search<S, n>(sites, seed)
   centre = frame.mean_from_local(support.centre)
@@ -549,7 +553,7 @@ fn centre_was_lost() -> never { panic("a Support's centre is a mean of finite po
 
 // The final pass. It measures the radius just as `contains` does, so that neither rounding nor the
 // search's tolerance can leave a position outside.
-fn ball_at<n>(centre: [F64; n], positions: [[F64; n]]) -> Ball<n> fails Refusal {
+fn measure_to_points<n>(centre: [F64; n], positions: [[F64; n]]) -> Ball<n> fails Refusal {
   claim if succeeds { result.radius.is_finite() }
   claim if succeeds {
     every position in positions { result.contains(position) }
@@ -562,8 +566,8 @@ fn ball_at<n>(centre: [F64; n], positions: [[F64; n]]) -> Ball<n> fails Refusal 
   }
 
   claim if fails { fails :radius_overflows }
-  claim if vector.is_moderate(centre)
-      and (every position in positions { vector.is_moderate(position) }) {
+  claim if vector.is_within(centre, safe_size.for_points)
+      and (every position in positions { vector.is_within(position, safe_size.for_points) }) {
     succeeds
   }
 
@@ -584,7 +588,7 @@ fn ball_at<n>(centre: [F64; n], positions: [[F64; n]]) -> Ball<n> fails Refusal 
 }
 
 // The final pass for balls, which measures the radius just as `holds` does.
-fn holder_at<n>(centre: [F64; n], balls: [Ball<n>]) -> Ball<n> fails BallRefusal {
+fn measure_to_balls<n>(centre: [F64; n], balls: [Ball<n>]) -> Ball<n> fails BallRefusal {
   proved require is_finite(centre) and every ball in balls { is_sound(ball) }
 
   claim if succeeds { holds_every(result, balls) }
@@ -593,7 +597,8 @@ fn holder_at<n>(centre: [F64; n], balls: [Ball<n>]) -> Ball<n> fails BallRefusal
   }
 
   claim if fails { fails :radius_overflows }
-  claim if vector.is_within(centre, 1e25) and (every ball in balls { is_moderate(ball) }) {
+  claim if vector.is_within(centre, safe_size.for_balls)
+      and (every ball in balls { is_ball_within(ball, safe_size.for_balls) }) {
     succeeds
   }
 

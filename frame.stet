@@ -4,14 +4,14 @@
 
 pub type Frame<n> { low: [F64; n], high: [F64; n], origin: [F64; n], unit: F64 }
 
-spec fn is_drawn_from<n>(corner: [F64; n], positions: [[F64; n]]) -> Bool {
+spec fn takes_each_axis_from<n>(corner: [F64; n], positions: [[F64; n]]) -> Bool {
   every axis in 0..n {
     any position in positions { identical(position[axis], corner[axis]) }
   }
 }
 
 pub spec fn Frame.is_spanned_by<n>(self, positions: [[F64; n]]) -> Bool {
-  is_drawn_from(@low, positions) and is_drawn_from(@high, positions)
+  takes_each_axis_from(@low, positions) and takes_each_axis_from(@high, positions)
 }
 
 // The positions have to be finite. A length of `least_reach` also gets a local size of at most 2.

@@ -2,7 +2,8 @@
 
 import ./flat
 import ./support {
-  Member, Members, Site, are_sound, first_to_run_out, give_up_weight, has_site, weight_to_close,
+  Member, Members, Site, can_be_members, first_to_run_out, give_up_weight, has_site,
+  weight_to_close,
 }
 import ./vector { add_scaled, squared_distance }
 
@@ -13,8 +14,9 @@ pub PointSite<n> is Site<n> {
   // Leaving such a member out moves the centre by no more than this share of the diameter.
   negligible_weight = 1e-12
 
-  fn origin(self) -> Size { @index }
-  fn alone(self) -> ([F64; n], F64) { (@position, 0.0) }
+  fn item_index(self) -> Size { @index }
+  fn own_centre(self) -> [F64; n] { @position }
+  fn own_size(self) -> F64 { 0.0 }
   fn size_from(self, centre: [F64; n]) -> F64 { squared_distance(@position, centre) }
 
   fn join(self, edit members: Members<PointSite<n>, n>, edit centre: [F64; n]) {
@@ -22,7 +24,7 @@ pub PointSite<n> is Site<n> {
 
     var weight = 0.0
     loop {
-      invariant not (weight < 0.0) and are_sound(members)
+      invariant not (weight < 0.0) and can_be_members(members)
       invariant every member in members { has_site(old members, member.site) }
 
       // No member was outside the ball, and the site was, so it won't be a member twice.

@@ -1,5 +1,6 @@
 // Converts between F64s and single precision.
 
+import ./safe_size
 import ./vector
 
 const largest = F64(F32.max_value())
@@ -18,7 +19,7 @@ pub proof fn equals_are_exact(x: F64, y: F64) {
   claim if x == y and is_exact(x) { is_exact(y) }
 }
 
-pub fn widened<n>(position: [F32; n]) -> [F64; n] {
+pub fn to_f64s<n>(position: [F32; n]) -> [F64; n] {
   claim every axis in 0..n { identical(result[axis], F64(position[axis])) }
 
   var wide = [0.0; n]
@@ -35,10 +36,10 @@ pub fn nearest<n>(position: [F64; n]) -> [F32; n]? {
     }
   }
 
-  claim if result is some(near) and are_exact(position) { identical(widened(near), position) }
+  claim if result is some(near) and are_exact(position) { identical(to_f64s(near), position) }
 
-  claim if vector.is_within(position, 1e24) {
-    result is some(near) and vector.is_within(widened(near), 1e25)
+  claim if vector.is_within(position, safe_size.for_f32) {
+    result is some(near) and vector.is_within(to_f64s(near), safe_size.for_balls)
   }
 
   var rounded: [F32; n] = [0.0; n]

@@ -1,7 +1,7 @@
 test "a coordinate goes to the nearest F32, and a tie to the even one" {
   step = F64(F32.epsilon())
   rounded = nearest<4>([1.0 + 0.5 * step, 1.0 + 1.5 * step, -1.0 - 0.501 * step, 1e-300])
-  expect rounded is some(near) and widened(near) == [1.0, 1.0 + 2.0 * step, -1.0 - step, 0.0]
+  expect rounded is some(near) and to_f64s(near) == [1.0, 1.0 + 2.0 * step, -1.0 - step, 0.0]
 }
 
 test "a coordinate is too large only if it rounds to an infinity" {

@@ -13,10 +13,11 @@ pub trait Site<n>: Plain {
   const negligible_weight: F64
 
   // Which of the caller's items it came from.
-  origin(self) -> Size uses nothing
+  item_index(self) -> Size uses nothing
 
   // The centre and the size of the smallest ball around just this site.
-  alone(self) -> ([F64; n], F64) uses nothing
+  own_centre(self) -> [F64; n] uses nothing
+  own_size(self) -> F64 uses nothing
 
   // The size of the least ball with this centre that holds the site. A size may be any measure that
   // grows with the radius and isn't negative.
@@ -24,9 +25,9 @@ pub trait Site<n>: Plain {
 
   // Does the geometry for `Support.admit`.
   join(self, edit members: Members<Self, n>, edit centre: [F64; n]) uses nothing
-    proved require are_sound(members)
+    proved require can_be_members(members)
       and every member in members { not identical(member.site, self) }
-    claim are_sound(members)
+    claim can_be_members(members)
     claim every member in members {
       identical(member.site, self) or has_site(old members, member.site)
     }
@@ -49,7 +50,7 @@ pub type Support<S: Site<n>, n> {
   // No site is a member twice.
   claim are_different(@members)
 
-pub spec fn are_sound<S>(members: [Member<S>]) -> Bool {
+pub spec fn can_be_members<S>(members: [Member<S>]) -> Bool {
   are_different(members) and every member in members { not (member.weight < 0.0) }
 }
 
@@ -69,9 +70,9 @@ pub spec fn is_among<S>(site: S, sites: [S]) -> Bool {
   any other in sites { identical(other, site) }
 }
 
-pub spec fn Support.has_distinct_origins(self) -> Bool {
+pub spec fn Support.has_distinct_indexes(self) -> Bool {
   every a in @sites() {
-    every b in @sites() { a.origin() != b.origin() or identical(a, b) }
+    every b in @sites() { a.item_index() != b.item_index() or identical(a, b) }
   }
 }
 
@@ -80,8 +81,11 @@ pub spec fn Support.excludes(self, site: S) -> Bool { site.size_from(@centre) > 
 pub fn Support.new(site: S) -> Support<S, n> {
   claim identical(result.sites(), [site])
 
-  (centre, size) = site.alone()
-  Support { centre, size, members: [Member { site, weight: 1.0 }] }
+  Support {
+    centre: site.own_centre(),
+    size: site.own_size(),
+    members: [Member { site, weight: 1.0 }],
+  }
 }
 
 // Grows the ball into the smallest around its members and a site that's outside it. The site
@@ -141,23 +145,25 @@ pub fn first_to_run_out<S>(members: [Member<S>], rates: [F64]) -> (Size, F64) {
 pub fn Support.indexes(self) -> List<Size> {
   claim 1 <= result.size <= n + 1
   claim every index in result {
-    any site in @sites() { site.origin() == index }
+    any site in @sites() { site.item_index() == index }
   }
 
-  claim if @has_distinct_origins() {
+  claim if @has_distinct_indexes() {
     every i in 1..result.size { result[i - 1] < result[i] }
   }
 
-  prove if @has_distinct_origins() {
+  prove if @has_distinct_indexes() {
     every i in 0..@members.size {
-      every j in 0..i { @members[i].site.origin() != @members[j].site.origin() }
+      every j in 0..i {
+        @members[i].site.item_index() != @members[j].site.item_index()
+      }
     }
   }
 
   // The weights add up to 1, so the heaviest is never negligible.
-  heaviest = @members[@members.find_max_by(member => member.weight) else never].site.origin()
+  heaviest = @members[@members.find_max_by(member => member.weight) else never].site.item_index()
   @members
-    .filter(member => member.weight > S.negligible_weight or member.site.origin() == heaviest)
-    .map(member => member.site.origin())
+    .filter(member => member.weight > S.negligible_weight or member.site.item_index() == heaviest)
+    .map(member => member.site.item_index())
     .sorted()
 }

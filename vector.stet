@@ -1,5 +1,7 @@
 // Arithmetic on positions and directions in n dimensions.
 
+import ./safe_size { for_balls, for_points }
+
 // Below this, a sum of squares may have lost digits to underflow.
 const least_exact_square = 1e-280
 
@@ -27,14 +29,14 @@ pub fn squared_distance<n>(a: [F64; n], b: [F64; n]) -> F64 {
   claim not (result < 0.0)
   claim if identical(a, b) { not (result > 0.0) }
   claim if a == b and is_within(a, F64.max_value()) { result == 0.0 }
-  claim if is_within(a, 1e25) and is_within(b, 1e25) { result <= 5e50 * F64(n) }
+  claim if is_within(a, for_balls) and is_within(b, for_balls) { result <= 5e50 * F64(n) }
 
   var sum = 0.0
   for axis in 0..n {
     invariant not (sum < 0.0)
     invariant if identical(a, b) { not (sum > 0.0) }
     invariant if a == b and is_within(a, F64.max_value()) { sum == 0.0 }
-    invariant if is_within(a, 1e25) and is_within(b, 1e25) { sum <= 5e50 * F64(axis) }
+    invariant if is_within(a, for_balls) and is_within(b, for_balls) { sum <= 5e50 * F64(axis) }
 
     gap = a[axis] - b[axis]
     sum += gap * gap
@@ -46,8 +48,8 @@ pub fn squared_distance<n>(a: [F64; n], b: [F64; n]) -> F64 {
 // This is accurate even where the distance's square would overflow or underflow.
 pub fn distance<n>(a: [F64; n], b: [F64; n]) -> F64 {
   claim not (result < 0.0)
-  claim if is_moderate(a) and is_moderate(b) { result.is_finite() }
-  claim if is_within(a, 1e25) and is_within(b, 1e25) { result <= 1e35 }
+  claim if is_within(a, for_points) and is_within(b, for_points) { result.is_finite() }
+  claim if is_within(a, for_balls) and is_within(b, for_balls) { result <= 1e35 }
   claim if a == b and is_within(a, F64.max_value()) { result == 0.0 }
 
   squared = squared_distance(a, b)
@@ -58,8 +60,8 @@ pub fn distance<n>(a: [F64; n], b: [F64; n]) -> F64 {
   for axis in 0..n {
     invariant not (widest < 0.0)
     invariant if a == b and is_within(a, F64.max_value()) { widest == 0.0 }
-    invariant if is_moderate(a) and is_moderate(b) { 0.0 <= widest <= 3e50 }
-    invariant if is_within(a, 1e25) and is_within(b, 1e25) { widest <= 3e25 }
+    invariant if is_within(a, for_points) and is_within(b, for_points) { 0.0 <= widest <= 3e50 }
+    invariant if is_within(a, for_balls) and is_within(b, for_balls) { widest <= 3e25 }
     invariant every done in 0..axis { not ((a[done] - b[done]).abs() > widest) }
 
     widest = max(widest, (a[axis] - b[axis]).abs())
@@ -70,10 +72,12 @@ pub fn distance<n>(a: [F64; n], b: [F64; n]) -> F64 {
   var sum = 0.0
   for axis in 0..n {
     invariant not (sum < 0.0)
-    invariant if is_moderate(a) and is_moderate(b) { 0.0 <= sum <= 2.0 * F64(axis) }
+    invariant if is_within(a, for_points) and is_within(b, for_points) {
+      0.0 <= sum <= 2.0 * F64(axis)
+    }
 
     share = (a[axis] - b[axis]) / widest
-    prove if is_moderate(a) and is_moderate(b) { share.abs() <= 1.0 }
+    prove if is_within(a, for_points) and is_within(b, for_points) { share.abs() <= 1.0 }
     sum += share * share
   }
 
@@ -83,7 +87,9 @@ pub fn distance<n>(a: [F64; n], b: [F64; n]) -> F64 {
 // Returns a radius around `from` that takes in every position within `radius` of `centre`, when
 // both are measured by `distance`. It's the least such radius, up to rounding.
 pub fn reach<n>(from: [F64; n], centre: [F64; n], radius: F64) -> F64 {
-  claim if is_within(from, 1e25) and is_within(centre, 1e25) and 0.0 <= radius <= 1e25 {
+  claim if is_within(from, for_balls)
+      and is_within(centre, for_balls)
+      and 0.0 <= radius <= for_balls {
     result.is_finite() and result <= 1e38
   }
 
@@ -95,11 +101,6 @@ pub fn reach<n>(from: [F64; n], centre: [F64; n], radius: F64) -> F64 {
   // it's half of one for each side, which can only add up to one whole.
   margin = F64(n + 16) / 2.0 * F64.epsilon()
   (distance(from, centre) + radius) * (1.0 + margin) + tiniest
-}
-
-// The prover only follows rounding below 1e60.
-pub spec fn is_moderate<n>(position: [F64; n]) -> Bool {
-  every x in position { x.abs() <= 1e50 }
 }
 
 pub spec fn is_within<n>(position: [F64; n], limit: F64) -> Bool {

@@ -45,7 +45,7 @@ pub fn search<S: Site<n>, n>(take sites: List<S>, seed: i128) -> Support<S, n> {
   state.support
 }
 
-spec fn Search.is_drawn_from(self, sites: [S]) -> Bool {
+spec fn Search.has_only(self, sites: [S]) -> Bool {
   (every site in @sites { is_among(site, sites) })
     and every site in @support.sites() { is_among(site, sites) }
 }
@@ -53,7 +53,7 @@ spec fn Search.is_drawn_from(self, sites: [S]) -> Bool {
 fn Search.new(take sites: List<S>, seed: i128) -> Search<S, n> {
   require not sites.is_empty()
 
-  claim result.is_drawn_from(old sites)
+  claim result.has_only(old sites)
   claim every site in old sites { is_among(site, result.sites) }
 
   // In a random order, the chance that site i is outside the ball of those before it is at most
@@ -62,7 +62,7 @@ fn Search.new(take sites: List<S>, seed: i128) -> Search<S, n> {
   rng.shuffle(edit sites)
 
   // A site that's larger than the ball so far would start it again, so it starts with the largest.
-  largest = sites.find_max_by(site => site.alone().1) else never
+  largest = sites.find_max_by(site => site.own_size()) else never
   support = Support<S, n>.new(sites[largest])
   Search { sites, support }
 }
@@ -150,9 +150,8 @@ fn Search.reshuffle(edit self) {
 fn fingerprint<S: Site<n>, n>(sites: [S]) -> u64 {
   var hash = Sha256.new()
   for site in sites {
-    (position, size) = site.alone()
-    for x in position { hash.add(x.bits().le_bytes()) }
-    hash.add(size.bits().le_bytes())
+    for x in site.own_centre() { hash.add(x.bits().le_bytes()) }
+    hash.add(site.own_size().bits().le_bytes())
   }
 
   hash.digest().load_le64(0)
@@ -160,7 +159,7 @@ fn fingerprint<S: Site<n>, n>(sites: [S]) -> u64 {
 
 spec fn holds_all<S: Site<n>, n>(sites: [S], support: Support<S, n>, tolerance: Tolerance) -> Bool {
   every site in sites {
-    not (site.size_from(support.centre) > widened(support.size, tolerance))
+    not (site.size_from(support.centre) > with_tolerance(support.size, tolerance))
   }
 }
 
@@ -170,7 +169,7 @@ fn first_outside<S: Site<n>, n>(sites: [S], support: Support<S, n>, tolerance: T
   claim if result is none { holds_all(sites, support, tolerance) }
   claim if tolerance == full_tolerance { result is none }
 
-  limit = widened(support.size, tolerance)
+  limit = with_tolerance(support.size, tolerance)
 
   // The tests count a step's looks by its result, so the scan mustn't go further.
   sites.find_where(site => site.size_from(support.centre) > limit)
@@ -192,7 +191,7 @@ fn farthest_outside<S: Site<n>, n>(first: Size, sites: [S], support: Support<S, 
   farthest
 }
 
-fn widened(size: F64, tolerance: Tolerance) -> F64 {
+fn with_tolerance(size: F64, tolerance: Tolerance) -> F64 {
   claim if size >= 0.0 { result >= size }
   claim if size.is_nan() { result.is_nan() }
   claim if tolerance == full_tolerance and not (size < 0.0) { not (result < F64.infinity()) }
