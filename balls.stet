@@ -2,14 +2,15 @@
 
 pub module
 
-import ./ball_site { BallSite }
-import ./frame { Frame }
-import ./point_site { PointSite }
+import ./final_pass { measure_to_balls, measure_to_points }
 import ./safe_size
 import ./single
-import ./support { Site }
-import ./vector
-import ./welzl
+import ./smallest { centre_was_lost }
+import ./terms {
+  holds_every, is_ball_within, is_boundary_of, is_bounded, is_first_holder, is_in_box_of_centres,
+  is_rising, is_rounding_of, is_sound, is_tight,
+}
+import ./vector { is_finite }
 
 // A ball in n dimensions, so a Ball<2> is a disc.
 pub data Ball<n> { centre: [F64; n], radius: F64 }
@@ -104,12 +105,6 @@ pub fn BallF32.to_ball<n>(self) -> Ball<n> {
   Ball { centre: single.to_f64s(@centre), radius: F64(@radius) }
 }
 
-spec fn is_bounded<n>(ball: Ball<n>) -> Bool {
-  ball.radius.is_finite() and every x in ball.centre { x.is_finite() }
-}
-
-spec fn is_sound<n>(ball: Ball<n>) -> Bool { is_bounded(ball) and not (ball.radius < 0.0) }
-
 fn Ball.is_valid<n>(self) -> Bool { @has_finite_numbers() and @radius >= 0.0 }
 fn Ball.has_finite_numbers<n>(self) -> Bool { is_finite(@centre) and @radius.is_finite() }
 
@@ -188,14 +183,7 @@ pub fn enclose<Point: Copy, n>(
     fail :not_finite(index)
   }
 
-  (centre, boundary_indexes) = locate<PointSite<n>, n>(
-    positions,
-    0.0,
-    seed,
-    (index, position, _) => PointSite { index, position },
-  )
-
-  ball = measure_to_points(centre, positions)
+  (ball, boundary_indexes) = smallest.around_points(positions, seed)
   Enclosure { ball, boundary: boundary_indexes.map(index => points[index]), boundary_indexes }
 }
 
@@ -275,7 +263,7 @@ pub fn enclose_balls<Item: Copy, n>(
     fail :negative_radius(index)
   }
 
-  (ball, boundary_indexes) = smallest_around(balls, seed)
+  (ball, boundary_indexes) = smallest.around_balls(balls, seed)
   Enclosure { ball, boundary: boundary_indexes.map(index => items[index]), boundary_indexes }
 }
 
@@ -420,14 +408,6 @@ pub fn enclose_balls_f32<Item: Copy, n>(
   }
 }
 
-// The centre is the nearest to the ordinary one, and a ball that's made of F32s is unchanged.
-spec fn is_rounding_of<n>(rounded: BallF32<n>, ordinary: Ball<n>) -> Bool {
-  (every axis, x in ordinary.centre { identical(rounded.centre[axis], F32(x)) })
-    and if single.is_exact(ordinary.radius) and single.are_exact(ordinary.centre) {
-      F64(rounded.radius) == ordinary.radius
-    }
-}
-
 proof fn stays_tight<n>(holder: Ball<n>, radius: F32, balls: [Ball<n>]) {
   require is_tight(holder, balls), single.is_barely_above(radius, holder.radius)
 
@@ -435,183 +415,3 @@ proof fn stays_tight<n>(holder: Ball<n>, radius: F32, balls: [Ball<n>]) {
     single.is_barely_above(radius, vector.reach(holder.centre, ball.centre, ball.radius))
   }
 }
-
-spec fn is_boundary_of<Item: Copy, n>(items: [Item], found: EnclosureF32<Item, n>) -> Bool {
-  found.boundary.size == found.boundary_indexes.size and every i, index in found.boundary_indexes {
-    index < items.size and identical(found.boundary[i], items[index])
-  }
-}
-
-spec fn holds_every<n>(holder: Ball<n>, balls: [Ball<n>]) -> Bool {
-  every ball in balls { holder.holds(ball) }
-}
-
-spec fn is_tight<n>(holder: Ball<n>, balls: [Ball<n>]) -> Bool {
-  any ball in balls {
-    vector.reach(holder.centre, ball.centre, ball.radius) == holder.radius
-  }
-}
-
-spec fn is_in_box_of_centres<n>(centre: [F64; n], balls: [Ball<n>]) -> Bool {
-  every axis in 0..n {
-    (any ball in balls { ball.centre[axis] <= centre[axis] })
-      and any ball in balls { ball.centre[axis] >= centre[axis] }
-  }
-}
-
-spec fn is_first_holder<n>(at: Int, balls: [Ball<n>]) -> Bool {
-  0 <= at < balls.size and holds_every(balls[at], balls) and every i, ball in balls {
-    if i < at { ball.radius < balls[at].radius } else { ball.radius <= balls[at].radius }
-  }
-}
-
-spec fn is_ball_within<n>(ball: Ball<n>, limit: F64) -> Bool {
-  vector.is_within(ball.centre, limit) and ball.radius <= limit
-}
-
-// Returns the smallest ball, and the indexes of the balls that fix it.
-fn smallest_around<n>(balls: [Ball<n>], seed: i128) -> (Ball<n>, List<Size>) fails BallRefusal {
-  require not balls.is_empty()
-  proved require every ball in balls { is_sound(ball) }
-
-  claim if succeeds { holds_every(result.0, balls) and is_tight(result.0, balls) }
-  claim if succeeds { is_in_box_of_centres(result.0.centre, balls) }
-  claim if succeeds { 1 <= result.1.size <= n + 1 and is_rising(result.1) }
-  claim if succeeds {
-    every index in result.1 { index < balls.size }
-  }
-
-  claim if fails {
-    fails :radius_overflows and any ball in balls { not is_ball_within(ball, safe_size.for_balls) }
-  }
-
-  claim every at, ball in balls {
-    if is_first_holder(at, balls) { succeeds and result.0 == ball and result.1 == [at] }
-  }
-
-  // A ball only holds smaller ones and copies of itself, so this is the only one to try.
-  at = balls.find_max_by(ball => ball.radius) else never
-  largest = Ball { ..balls[at], radius: balls[at].radius.abs() }  // It may be minus zero.
-  if balls.all(ball => largest.holds(ball)) { return (largest, [at]) }
-
-  positions = balls.map(ball => ball.centre)
-  (centre, indexes) = locate<BallSite<n>, n>(
-    positions,
-    largest.radius,
-    seed,
-    (index, position, frame) => {
-      BallSite { index, position, radius: frame.length_to_local(balls[index].radius) }
-    },
-  )
-
-  (measure_to_balls(centre, balls), indexes)
-}
-
-spec fn is_rising(indexes: [Size]) -> Bool {
-  every i in 1..indexes.size { indexes[i - 1] < indexes[i] }
-}
-
-spec fn is_between<n>(centre: [F64; n], positions: [[F64; n]]) -> Bool {
-  every axis in 0..n {
-    (any position in positions { position[axis] <= centre[axis] })
-      and any position in positions { position[axis] >= centre[axis] }
-  }
-}
-
-// Returns the smallest ball's centre, and the indexes of the items that fix it. `site_of` gives the
-// site for an index and its local position.
-fn locate<S: Site<n>, n>(
-  positions: [[F64; n]],
-  largest_radius: F64,
-  seed: i128,
-  site_of: fn(Size, [F64; n], Frame<n>) -> S,
-) -> ([F64; n], List<Size>) {
-  require not positions.is_empty()
-  proved require every position in positions { is_finite(position) }
-
-  claim 1 <= result.1.size <= n + 1 and is_rising(result.1)
-  claim every index in result.1 { index < positions.size }
-  claim is_finite(result.0) and is_between(result.0, positions)
-
-  frame = Frame<n>.around(positions, largest_radius)
-  sites = List.filled_by(positions.size, index => {
-    site_of(index, frame.to_local(positions[index]), frame)
-  })
-
-  // So different members have different indexes, and each is in range.
-  prove every i, site in sites { site.item_index() == i }
-
-  support = welzl.search<S, n>(sites, seed)
-  centre = frame.mean_from_local(support.centre)
-  if not is_finite(support.centre) or not is_finite(centre) { centre_was_lost() }
-
-  (centre, support.indexes())
-}
-
-// Only a bug gets here. Ruling it out would take a proof about rounding in the search's geometry.
-fn centre_was_lost() -> never { panic("a Support's centre is a mean of finite positions") }
-
-// The final pass. It measures the radius just as `contains` does, so that neither rounding nor the
-// search's tolerance can leave a position outside.
-fn measure_to_points<n>(centre: [F64; n], positions: [[F64; n]]) -> Ball<n> fails Refusal {
-  claim if succeeds { result.radius.is_finite() }
-  claim if succeeds {
-    every position in positions { result.contains(position) }
-  }
-
-  claim if succeeds {
-    identical(result.centre, centre)
-      and (positions.is_empty()
-        or any position in positions { vector.distance(centre, position) == result.radius })
-  }
-
-  claim if fails { fails :radius_overflows }
-  claim if vector.is_within(centre, safe_size.for_points)
-      and (every position in positions { vector.is_within(position, safe_size.for_points) }) {
-    succeeds
-  }
-
-  var radius = 0.0
-  for at, position in positions {
-    invariant if at == 0 {
-      radius == 0.0
-    } else {
-      any done in positions[..at] { vector.distance(centre, done) == radius }
-    }
-
-    distance = vector.distance(centre, position)
-    if not distance.is_finite() { fail :radius_overflows }
-    if distance > radius { radius = distance }
-  }
-
-  Ball { centre, radius }
-}
-
-// The final pass for balls, which measures the radius just as `holds` does.
-fn measure_to_balls<n>(centre: [F64; n], balls: [Ball<n>]) -> Ball<n> fails BallRefusal {
-  proved require is_finite(centre) and every ball in balls { is_sound(ball) }
-
-  claim if succeeds { holds_every(result, balls) }
-  claim if succeeds {
-    identical(result.centre, centre) and (balls.is_empty() or is_tight(result, balls))
-  }
-
-  claim if fails { fails :radius_overflows }
-  claim if vector.is_within(centre, safe_size.for_balls)
-      and (every ball in balls { is_ball_within(ball, safe_size.for_balls) }) {
-    succeeds
-  }
-
-  var radius = 0.0
-  for at, ball in balls {
-    invariant if at == 0 { radius == 0.0 } else { is_tight(Ball { centre, radius }, balls[..at]) }
-
-    reach = vector.reach(centre, ball.centre, ball.radius)
-    if not reach.is_finite() { fail :radius_overflows }
-    if reach > radius { radius = reach }
-  }
-
-  Ball { centre, radius }
-}
-
-fn is_finite<n>(position: [F64; n]) -> Bool { position.all(x => x.is_finite()) }

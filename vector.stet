@@ -103,6 +103,8 @@ pub fn reach<n>(from: [F64; n], centre: [F64; n], radius: F64) -> F64 {
   (distance(from, centre) + radius) * (1.0 + margin) + tiniest
 }
 
+pub fn is_finite<n>(position: [F64; n]) -> Bool { position.all(x => x.is_finite()) }
+
 pub spec fn is_within<n>(position: [F64; n], limit: F64) -> Bool {
   every x in position { x.abs() <= limit }
 }
