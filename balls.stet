@@ -7,8 +7,8 @@ import ./safe_size
 import ./single
 import ./smallest { centre_was_lost }
 import ./terms {
-  holds_every, is_ball_within, is_boundary_of, is_bounded, is_first_holder, is_in_box_of_centres,
-  is_rising, is_rounding_of, is_sound, is_tight,
+  holds_every, is_ball_within, is_boundary_of, is_bounded, is_first_holder, is_in_box_of,
+  is_rounding_of, is_sound, is_tight,
 }
 import ./vector { is_finite }
 
@@ -139,24 +139,12 @@ pub fn enclose<Point: Copy, n>(
     }
   }
 
-  // On no axis is the centre beyond all the points.
   claim if succeeds {
-    every axis, middle in result.ball.centre {
-      (any point in points { coordinates(point)[axis] <= middle })
-        and any point in points { coordinates(point)[axis] >= middle }
-    }
-  }
-
-  // The boundary is a few of the caller's own points, in their order, with none taken twice.
-  claim if succeeds { is_rising(result.boundary_indexes) }
-  claim if succeeds {
-    1 <= result.boundary.size <= n + 1 and result.boundary.size == result.boundary_indexes.size
+    is_in_box_of(result.ball.centre, points.map(point => coordinates(point)))
   }
 
   claim if succeeds {
-    every i, index in result.boundary_indexes {
-      index < points.size and identical(result.boundary[i], points[index])
-    }
+    is_boundary_of(points, result.boundary, result.boundary_indexes, n)
   }
 
   claim (fails :no_points) == points.is_empty()
@@ -210,27 +198,18 @@ pub fn enclose_balls<Item: Copy, n>(
   // The radius reaches the farthest item and no further.
   claim if succeeds { is_tight(result.ball, items.map(item => ball_of(item))) }
 
-  // On no axis is the centre beyond those of all the items.
   claim if succeeds {
-    is_in_box_of_centres(result.ball.centre, items.map(item => ball_of(item)))
+    is_in_box_of(result.ball.centre, items.map(item => ball_of(item).centre))
+  }
+
+  claim if succeeds {
+    is_boundary_of(items, result.boundary, result.boundary_indexes, n)
   }
 
   // If the first of the largest items holds all the others, it's the answer and the whole boundary.
   claim every at, item in items {
     if is_first_holder(at, items.map(other => ball_of(other))) {
       succeeds and result.ball == ball_of(item) and result.boundary_indexes == [at]
-    }
-  }
-
-  // The boundary is a few of the caller's own items, in their order, with none taken twice.
-  claim if succeeds { is_rising(result.boundary_indexes) }
-  claim if succeeds {
-    1 <= result.boundary.size <= n + 1 and result.boundary.size == result.boundary_indexes.size
-  }
-
-  claim if succeeds {
-    every i, index in result.boundary_indexes {
-      index < items.size and identical(result.boundary[i], items[index])
     }
   }
 
@@ -305,7 +284,7 @@ pub fn enclose_f32<Point: Copy, n>(
     last enclose<[F64; n], n> returned ordinary
       and is_rounding_of(result.ball, ordinary.ball)
       and result.boundary_indexes == ordinary.boundary_indexes
-      and is_boundary_of(points, result)
+      and is_boundary_of(points, result.boundary, result.boundary_indexes, n)
   }
 
   claim (fails Refusal(_)) == enclose<[F64; n], n> failed _
@@ -370,7 +349,7 @@ pub fn enclose_balls_f32<Item: Copy, n>(
     last enclose_balls<Ball<n>, n> returned ordinary
       and is_rounding_of(result.ball, ordinary.ball)
       and result.boundary_indexes == ordinary.boundary_indexes
-      and is_boundary_of(items, result)
+      and is_boundary_of(items, result.boundary, result.boundary_indexes, n)
   }
 
   claim (fails BallRefusal(_)) == enclose_balls<Ball<n>, n> failed _
@@ -378,16 +357,13 @@ pub fn enclose_balls_f32<Item: Copy, n>(
 
   // Only huge numbers can be refused for their size.
   claim if fails TooLargeForF32 {} {
-    any item in items {
-      not vector.is_within(ball_of(item).centre, safe_size.for_f32)
-        or ball_of(item).radius > safe_size.for_f32
-    }
+    any item in items { not is_ball_within(ball_of(item), safe_size.for_f32) }
   }
 
   balls = items.map(item => ball_of(item))
   found = enclose_balls(balls, seed, ball => ball)
   prove holds_every(found.ball, balls) and is_tight(found.ball, balls)
-  prove is_in_box_of_centres(found.ball.centre, balls)
+  prove is_in_box_of(found.ball.centre, balls.map(ball => ball.centre))
   prove if (every ball in balls { vector.is_within(ball.centre, safe_size.for_f32) }) {
     vector.is_within(found.ball.centre, safe_size.for_f32)
   }

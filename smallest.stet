@@ -9,8 +9,8 @@ import ./point_site { PointSite }
 import ./safe_size
 import ./support { Site }
 import ./terms {
-  holds_every, is_ball_within, is_between, is_first_holder, is_in_box_of_centres, is_rising,
-  is_sound, is_tight,
+  are_boundary_indexes, holds_every, is_ball_within, is_first_holder, is_in_box_of, is_sound,
+  is_tight,
 }
 import ./vector { is_finite }
 import ./welzl
@@ -36,11 +36,11 @@ pub fn around_balls<n>(balls: [Ball<n>], seed: i128) -> (Ball<n>, List<Size>) fa
   proved require every ball in balls { is_sound(ball) }
 
   claim if succeeds { holds_every(result.0, balls) and is_tight(result.0, balls) }
-  claim if succeeds { is_in_box_of_centres(result.0.centre, balls) }
-  claim if succeeds { 1 <= result.1.size <= n + 1 and is_rising(result.1) }
   claim if succeeds {
-    every index in result.1 { index < balls.size }
+    is_in_box_of(result.0.centre, balls.map(ball => ball.centre))
   }
+
+  claim if succeeds { are_boundary_indexes(result.1, balls.size, n) }
 
   claim if fails {
     fails :radius_overflows and any ball in balls { not is_ball_within(ball, safe_size.for_balls) }
@@ -79,9 +79,8 @@ fn locate<S: Site<n>, n>(
   require not positions.is_empty()
   proved require every position in positions { is_finite(position) }
 
-  claim 1 <= result.1.size <= n + 1 and is_rising(result.1)
-  claim every index in result.1 { index < positions.size }
-  claim is_finite(result.0) and is_between(result.0, positions)
+  claim are_boundary_indexes(result.1, positions.size, n)
+  claim is_finite(result.0) and is_in_box_of(result.0, positions)
 
   frame = Frame<n>.around(positions, largest_radius)
   sites = List.filled_by(positions.size, index => {
