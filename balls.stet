@@ -2,13 +2,13 @@
 
 pub module
 
-import ./final_pass { measure_to_balls, measure_to_points }
+import ./rounding
 import ./safe_size
 import ./single
 import ./smallest { centre_was_lost }
 import ./terms {
-  holds_every, is_ball_within, is_boundary_of, is_bounded, is_first_holder, is_in_box_of,
-  is_rounding_of, is_sound, is_tight,
+  is_ball_within, is_boundary_of, is_bounded, is_first_holder, is_in_box_of, is_rounding_of,
+  is_sound, is_tight,
 }
 import ./vector { is_finite }
 
@@ -297,17 +297,8 @@ pub fn enclose_f32<Point: Copy, n>(
 
   positions = points.map(point => coordinates(point))
   found = enclose(positions, seed, position => position)
-  prove if (every position in positions { vector.is_within(position, safe_size.for_f32) }) {
-    vector.is_within(found.ball.centre, safe_size.for_f32)
-  }
-
-  // Rounding moves the centre, so the radius has to be measured again.
-  centre = single.nearest(found.ball.centre) else fail TooLargeForF32 {}
-  needed = measure_to_points(single.to_f64s(centre), positions) catch _ { fail TooLargeForF32 {} }
-  radius = single.rounded_up(needed.radius) else fail TooLargeForF32 {}
-
   EnclosureF32 {
-    ball: BallF32 { centre, radius },
+    ball: rounding.around_points(found.ball, positions),
     boundary: found.boundary_indexes.map(index => points[index]),
     boundary_indexes: found.boundary_indexes,
   }
@@ -362,32 +353,9 @@ pub fn enclose_balls_f32<Item: Copy, n>(
 
   balls = items.map(item => ball_of(item))
   found = enclose_balls(balls, seed, ball => ball)
-  prove holds_every(found.ball, balls) and is_tight(found.ball, balls)
-  prove is_in_box_of(found.ball.centre, balls.map(ball => ball.centre))
-  prove if (every ball in balls { vector.is_within(ball.centre, safe_size.for_f32) }) {
-    vector.is_within(found.ball.centre, safe_size.for_f32)
-  }
-
-  // Rounding moves the centre, so the radius has to be measured again.
-  centre = single.nearest(found.ball.centre) else fail TooLargeForF32 {}
-  needed = measure_to_balls(single.to_f64s(centre), balls) catch _ { fail TooLargeForF32 {} }
-  prove if single.are_exact(found.ball.centre) { needed.radius == found.ball.radius }
-  proof single.equals_are_exact(found.ball.radius, needed.radius)
-  radius = single.rounded_up(needed.radius) else fail TooLargeForF32 {}
-  prove identical(BallF32 { centre, radius }.to_ball().centre, needed.centre)
-  proof stays_tight(needed, radius, balls)
-
   EnclosureF32 {
-    ball: BallF32 { centre, radius },
+    ball: rounding.around_balls(found.ball, balls),
     boundary: found.boundary_indexes.map(index => items[index]),
     boundary_indexes: found.boundary_indexes,
-  }
-}
-
-proof fn stays_tight<n>(holder: Ball<n>, radius: F32, balls: [Ball<n>]) {
-  require is_tight(holder, balls), single.is_barely_above(radius, holder.radius)
-
-  claim any ball in balls {
-    single.is_barely_above(radius, vector.reach(holder.centre, ball.centre, ball.radius))
   }
 }

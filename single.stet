@@ -15,6 +15,8 @@ pub spec fn is_barely_above(up: F32, length: F64) -> Bool {
   length <= F64(up) <= length * 1.0000003 + 4e-45
 }
 
+// Equal floats needn't be identical, since 0 equals minus zero. So the prover doesn't carry a fact
+// from one to the other unless it's asked to.
 pub proof fn equals_are_exact(x: F64, y: F64) {
   claim if x == y and is_exact(x) { is_exact(y) }
 }
