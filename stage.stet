@@ -37,7 +37,8 @@ pub data Stage { order: Order = :seeded(1.0), rule: Rule = :first(most_admission
 pub fn Stage.is_over_budget(self) -> Bool { @order is :seeded(budget) and budget < 0.0 }
 
 // Accounts for one admission, for which the search passed over `passed` of its `count` sites.
-pub fn Stage.charge(edit self, passed: Size, count: Size, dimension: Int) {
+// Without `inline`, a search was measured to need more stack, which limits the dimension.
+pub inline fn Stage.charge(edit self, passed: Size, count: Size, dimension: Int) {
   if @order is :seeded(budget) {
     cost = match @rule {
       :first(_) => F64(passed) / (F64(count) * most_passes_in_order(dimension))
