@@ -9,6 +9,14 @@ import ./vector
 
 pub fn around_points<n>(ordinary: Ball<n>, positions: [[F64; n]]) -> BallF32<n>
     fails TooLargeForF32 {
+  proved require not positions.is_empty()
+
+  claim if succeeds {
+    any position in positions {
+      single.is_barely_above(result.radius, vector.distance(result.to_ball().centre, position))
+    }
+  }
+
   claim if fails and is_in_box_of(ordinary.centre, positions) {
     any position in positions { not vector.is_within(position, safe_size.for_f32) }
   }
