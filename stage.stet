@@ -39,16 +39,15 @@ pub fn Stage.is_over_budget(self) -> Bool { @order is :seeded(budget) and budget
 // Accounts for one admission, for which the search passed over `passed` of its `count` sites.
 // Without `inline`, a search was measured to need more stack, which limits the dimension.
 pub inline fn Stage.charge(edit self, passed: Size, count: Size, dimension: Int) {
-  if @order is :seeded(budget) {
-    cost = match @rule {
-      :first(_) => F64(passed) / (F64(count) * most_passes_in_order(dimension))
-      :farthest => 1.0 / most_passes_for_farthest(dimension)
+  match @rule {
+    :first(left) => {
+      @spend(F64(passed) / (F64(count) * most_passes_in_order(dimension)))
+      @rule = if left > 1 { :first(left - 1) } else { :farthest }
     }
-
-    @order = :seeded(budget - cost)
+    :farthest => @spend(1.0 / most_passes_for_farthest(dimension))
   }
+}
 
-  if @rule is :first(left) {
-    @rule = if left > 1 { :first(left - 1) } else { :farthest }
-  }
+fn Stage.spend(edit self, share: F64) {
+  if edit @order is :seeded(budget) { budget -= share }
 }
