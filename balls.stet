@@ -8,7 +8,7 @@ import ./single
 import ./smallest { centre_was_lost }
 import ./terms {
   is_ball_within, is_boundary_of, is_bounded, is_first_holder, is_in_box_of, is_rounding_of,
-  is_sound, is_tight,
+  is_safe_to_index, is_sound, is_tight,
 }
 import ./vector { is_finite }
 
@@ -147,6 +147,10 @@ pub fn enclose<Point: Copy, n>(
     is_boundary_of(points, result.boundary, result.boundary_indexes, n)
   }
 
+  claim if succeeds {
+    is_safe_to_index(points.size, result.boundary.size, result.boundary_indexes)
+  }
+
   claim (fails :no_points) == points.is_empty()
   claim (fails :not_finite(_)) == any point in points {
     any x in coordinates(point) { not x.is_finite() }
@@ -204,6 +208,10 @@ pub fn enclose_balls<Item: Copy, n>(
 
   claim if succeeds {
     is_boundary_of(items, result.boundary, result.boundary_indexes, n)
+  }
+
+  claim if succeeds {
+    is_safe_to_index(items.size, result.boundary.size, result.boundary_indexes)
   }
 
   // If the first of the largest items holds all the others, it's the answer and the whole boundary.

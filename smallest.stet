@@ -20,6 +20,10 @@ pub fn around_points<n>(positions: [[F64; n]], seed: i128) -> (Ball<n>, List<Siz
   require not positions.is_empty()
   proved require every position in positions { is_finite(position) }
 
+  // A caller's guards only learn these from `enclose` if they're claimed here too.
+  claim if succeeds { result.0.radius.is_finite() }
+  claim if fails { fails :radius_overflows }
+
   (centre, indexes) = locate<PointSite<n>, n>(
     positions,
     0.0,

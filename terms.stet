@@ -53,6 +53,12 @@ pub spec fn is_boundary_of<Item>(
     and every i, index in indexes { identical(boundary[i], items[index]) }
 }
 
+// This repeats a part of `is_boundary_of`, because a spec function can't remove a guard. Without
+// it, a user's `items[index]` would keep one, and `must only panic explicitly` would refuse that.
+pub fn is_safe_to_index(item_count: Size, boundary_size: Size, indexes: [Size]) -> Bool {
+  boundary_size == indexes.size and indexes.all(index => index < item_count)
+}
+
 pub spec fn are_boundary_indexes(indexes: [Size], item_count: Int, dimension: Int) -> Bool {
   1 <= indexes.size <= dimension + 1
     and (every i in 1..indexes.size { indexes[i - 1] < indexes[i] })

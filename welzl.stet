@@ -101,6 +101,8 @@ fn Search.step(edit self) -> Size? {
 
 // Returns where the site to admit is, and how many others it looked at, or none if none is outside.
 fn Search.choose(self) -> (Size, Size)? {
+  claim if result is some((at, _)) { at < @sites.size }
+
   first = try first_outside(@sites, @support, @tolerance)
   match @stage.rule {
     :first(_) => (first, first)
@@ -112,7 +114,11 @@ fn Search.choose(self) -> (Size, Size)? {
 // the search in a cycle, which a wider tolerance ends. Widening it at every step would cost a long
 // search its accuracy.
 fn Search.adjust_tolerance(edit self) {
-  proved require @tolerance < full_tolerance
+  require @tolerance < full_tolerance
+
+  // `stet add` only sees that the search ends if this is claimed here, as well as on `step`.
+  claim @largest_size > old @largest_size
+    or (@largest_size == old @largest_size and @tolerance > old @tolerance)
 
   size = @support.size.bits()
   if size > @largest_size {
@@ -124,7 +130,7 @@ fn Search.adjust_tolerance(edit self) {
 }
 
 fn move_to_front<S>(edit sites: [S], at: Size) {
-  proved require at < sites.size
+  require at < sites.size
 
   claim every site in old sites { is_among(site, sites) }
   claim every site in sites { is_among(site, old sites) }
