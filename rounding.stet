@@ -12,6 +12,10 @@ pub fn around_points<n>(ordinary: Ball<n>, positions: [[F64; n]]) -> BallF32<n>
   proved require not positions.is_empty()
 
   claim if succeeds {
+    every position in positions { result.to_ball().contains(position) }
+  }
+
+  claim if succeeds {
     any position in positions {
       single.is_barely_above(result.radius, vector.distance(result.to_ball().centre, position))
     }
