@@ -19,3 +19,4 @@ There are none.
 - An item that's on the surface only by a tie, such as the third corner of a square, is left out of the boundary, unless rounding hides the tie. So the boundary may have an item that isn't needed, as it does for some seeds with a rectangle of 1000 by 0.3.
 - If the margin in `holds` takes a radius past the largest F64, no answer could hold every item, so it's refused as an overflow.
 - In single precision, a radius that needs even a little more than the largest F32 is refused. A coordinate of the centre is refused only if it rounds to an infinity, so one that's just past the largest F32 rounds down to it.
+- A ball whose radius is negative or NaN contains nothing, not even its centre. Minus zero counts as 0.

@@ -1,6 +1,8 @@
 #!/bin/sh
 # Each call has to build and run in the most dimensions that README.md allows. That takes
 # `stet build`, since tests and .stet scripts aren't optimized, and so need more stack.
+#
+# The limit comes from flat.stet's edges, which take 16 * n^2 bytes of a stack of 64 MiB.
 set -e
 
 folder=tmp/most_dimensions

@@ -2,7 +2,8 @@
 
 import balls { Ball }
 
-// These are shares of the radius.
+// These are shares of the radius. When extra items lie almost on the surface, the last digits of
+// the input can move the centre far more than the radius.
 const radius_tolerance = 1e-12
 const centre_tolerance = 1e-6
 

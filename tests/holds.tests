@@ -87,6 +87,7 @@ fn least_radius(passes: fn(F64) -> Bool) -> F64 {
   F64.from_bits(low)
 }
 
+// The prover can't follow the triangle inequality through rounding, so this rule is only tested.
 // The position is straight past the child from the parent, and each ball is as small as its test
 // allows, so only rounding decides.
 fn expect_hits_carry_over<n>(seed: Int) {
@@ -136,6 +137,8 @@ test "balls with one centre compare their radii, and a point is held if it's con
   })) == least_radius(radius => Ball { ..ball, radius }.contains(position))
 }
 
+// Each parent really does hold its child, so rounding doesn't add up from level to level. The one
+// test at the end needs at most (3n / 4 + 12) * 2.2e-16, which is under 1e-13 in 500 dimensions.
 fn with_margin<n>(ancestor: Ball<n>) -> Ball<n> {
   Ball { ..ancestor, radius: ancestor.radius * (1.0 + 1e-13) }
 }

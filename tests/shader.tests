@@ -3,6 +3,7 @@
 import balls { BallF32, enclose_f32 }
 import random { Rng }
 
+// This adds about 30 roundings' worth to the squared radius, and a test loses at most about 10.
 const margin: F32 = 1.000001
 const least_radius: F32 = 1e-18
 const most_radius: F32 = 1e18
