@@ -2,7 +2,7 @@
 
 pub module
 
-import ./rounding
+import ./rounding { round_around_balls, round_around_points }
 import ./safe_size
 import ./single
 import ./smallest { centre_was_lost }
@@ -306,7 +306,7 @@ pub fn enclose_f32<Point: Copy, n>(
   positions = points.map(point => coordinates(point))
   found = enclose(positions, seed, position => position)
   EnclosureF32 {
-    ball: rounding.around_points(found.ball, positions),
+    ball: round_around_points(found.ball, positions),
     boundary: found.boundary_indexes.map(index => points[index]),
     boundary_indexes: found.boundary_indexes,
   }
@@ -362,7 +362,7 @@ pub fn enclose_balls_f32<Item: Copy, n>(
   balls = items.map(item => ball_of(item))
   found = enclose_balls(balls, seed, ball => ball)
   EnclosureF32 {
-    ball: rounding.around_balls(found.ball, balls),
+    ball: round_around_balls(found.ball, balls),
     boundary: found.boundary_indexes.map(index => items[index]),
     boundary_indexes: found.boundary_indexes,
   }

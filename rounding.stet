@@ -7,7 +7,7 @@ import ./single
 import ./terms { holds_every, is_ball_within, is_in_box_of, is_rounding_of, is_sound, is_tight }
 import ./vector
 
-pub fn around_points<n>(ordinary: Ball<n>, positions: [[F64; n]]) -> BallF32<n>
+pub fn round_around_points<n>(ordinary: Ball<n>, positions: [[F64; n]]) -> BallF32<n>
     fails TooLargeForF32 {
   proved require not positions.is_empty()
 
@@ -28,7 +28,8 @@ pub fn around_points<n>(ordinary: Ball<n>, positions: [[F64; n]]) -> BallF32<n>
   rounded(ordinary.centre, centre => measure_to_points(centre, positions))
 }
 
-pub fn around_balls<n>(ordinary: Ball<n>, balls: [Ball<n>]) -> BallF32<n> fails TooLargeForF32 {
+pub fn round_around_balls<n>(ordinary: Ball<n>, balls: [Ball<n>]) -> BallF32<n>
+    fails TooLargeForF32 {
   proved require not balls.is_empty() and holds_every(ordinary, balls) and is_tight(ordinary, balls)
 
   claim if succeeds { is_rounding_of(result, ordinary) }
@@ -68,7 +69,7 @@ pub fn around_balls<n>(ordinary: Ball<n>, balls: [Ball<n>]) -> BallF32<n> fails 
 }
 
 // A radius that's barely above a tight one is barely above what some ball needs. The prover finds
-// that ball here, but not among all the other facts in `around_balls`.
+// that ball here, but not among all the other facts in `round_around_balls`.
 proof fn stays_tight<n>(holder: Ball<n>, radius: F32, balls: [Ball<n>]) {
   require is_tight(holder, balls), single.is_barely_above(radius, holder.radius)
 
